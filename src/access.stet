@@ -1,0 +1,45 @@
+// Who is calling, and which rows they may reach. The whole team shares the book, so no row has an
+// owner. A statement takes each table from one of these functions, which asks for the kind of
+// caller that may use it.
+
+import json { Json }
+import keys
+import sql { Row }
+import server/auth
+import server/http { SignedIn, Staff }
+import server/row_ids { Id }
+import server/tables
+
+// ## Callers
+
+// In order of rank, since the library knows a role by its number.
+pub type Role = rep | manager
+pub Role is Json
+pub Role is Row
+
+// Anyone on the team, including a manager.
+pub type Member = SignedIn<Text>
+pub type Manager = Staff<Text>
+
+// The first migration adds this account, which is a manager's.
+const admin_id: Str = "1"
+
+pub fn sign_in(request: http.SignInRequest, admin_token: keys.Key) -> auth.SignIn<Text> {
+  proof = auth.verify_key("ADMIN_TOKEN", request.bearer(), admin_token) catch e {
+    return auth.key_unavailable(e)
+  }
+
+  auth.by_proof_lookup(proof, _ => :found(copy admin_id, Int(Role.manager)))
+}
+
+// ## Tables
+
+pub type Accounts {}
+Accounts is tables.Shared { name = "account" }
+
+pub Accounts is row_ids.Table {
+  Key = Int
+  fn column() -> row_ids.Column { Accounts.whole().ids_in("id") }
+}
+
+pub fn accounts_to_manage(_: Manager) -> sql.Writable<Accounts, sql.Everyone> { Accounts.rows() }

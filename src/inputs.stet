@@ -1,0 +1,9 @@
+// The kinds of input that several routes read.
+import unicode
+
+// A name or a title.
+pub type Line = Text where is_line(it), "must have 1 to 300 characters, and not be blank"
+
+fn is_line(text: Str) -> Bool {
+  text.char_count() <= 300 and not unicode.trim(text).is_empty()
+}

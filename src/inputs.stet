@@ -1,5 +1,9 @@
 // The kinds of input that several routes read.
 import unicode
+import server/owned
+
+// Reads a list's `after` and `limit` from the query string.
+pub type Paging = owned.Wanted<100>
 
 // A name or a title.
 pub type Line = Text where is_line(it), "must have 1 to 300 characters, and not be blank"

@@ -54,3 +54,13 @@ pub Accounts is row_ids.Table {
 
 pub fn accounts(_: Member) -> sql.Rows<Accounts> { Accounts.rows().read_only() }
 pub fn accounts_to_manage(_: Manager) -> sql.Writable<Accounts, sql.Everyone> { Accounts.rows() }
+
+pub type Companies {}
+Companies is tables.Shared { name = "company" }
+
+pub Companies is row_ids.Table {
+  Key = Int
+  fn column() -> row_ids.Column { Companies.whole().ids_in("id") }
+}
+
+pub fn companies(_: Member) -> sql.Writable<Companies, sql.Everyone> { Companies.rows() }

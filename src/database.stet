@@ -21,5 +21,9 @@ pub Migrations is db.Schema {
         insert into account (name, role) values ('admin', 'manager')
         """,
     ),
+    db.step(
+      "create_company",
+      "create table company (id bigserial primary key, name text not null)",
+    ),
   ]
 }

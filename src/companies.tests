@@ -1,0 +1,19 @@
+import keys
+import server/scenarios
+import ./team { hire, with_server }
+
+with scenarios
+with Keys, keys.KeyChecks = team.server_keys()
+
+test "a company that one rep adds is found by another" {
+  with_server(() => {
+    (ann, bo) = (hire("ann"), hire("bo"))
+    expect ann.post("/companies", `{"name":"Acme"}`).status() == 201
+    expect ann.post("/companies", `{"name":"100% Wool"}`).status() == 201
+    expect bo.get("/companies/1").body == `{"id":1,"name":"Acme"}`
+    expect bo.get("/companies/3").status() == 404
+    expect bo.get("/companies").int_at("items.size") == 2
+    expect bo.get("/companies?search=CM").json_at("items") == `[{"id":1,"name":"Acme"}]`
+    expect bo.get("/companies?search=%25").json_at("items") == `[{"id":2,"name":"100% Wool"}]`
+  })
+}

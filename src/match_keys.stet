@@ -1,0 +1,94 @@
+// Normal forms of names, emails and phones. Two values with the same key probably belong to one
+// person. A key is only used to suggest duplicates, and the book shows each value as it was typed.
+import text_search
+import unicode
+import server/account
+
+// ## Names
+
+const honorifics: List<Text> = ["mr", "mrs", "ms", "miss", "mx", "dr", "prof"]
+
+// Postgres can't index a value of more than about 2,700 bytes.
+const max_key_bytes = 1_000
+
+// Ignores case, accents, punctuation, honorifics, middle initials and the order of the words.
+// Returns none if that leaves nothing, since two such names say nothing about each other.
+pub fn of_name(name: Str) -> Text? {
+  var words = words_of(name).filter(word => not honorifics.has(word))
+
+  // "J. Smith" keeps its initial, or it would match every other Smith's.
+  if words.count(word => not is_initial(word)) >= 2 { words.retain(word => not is_initial(word)) }
+
+  if words.is_empty() { return none }
+  words.sorted().join(" ").first_bytes(max_key_bytes)
+}
+
+fn is_initial(word: Str) -> Bool { word.size == 1 and word[0].is_letter() }
+
+fn words_of(name: Str) -> List<Text> {
+  var plain = ""
+  for c in text_search.fold(unicode.nfkc(name)).chars {
+    if c is '\'' | '’' | 'ʼ' or unicode.is_default_ignorable(c) { continue }
+    plain.push_char(if unicode.is_punctuation_or_symbol(c) { ' ' } else { c })
+  }
+
+  unicode.words(plain).map(word => copy word)
+}
+
+// ## Emails
+
+// Ignores case, a "+tag", and the dots that Gmail ignores. Returns none if it isn't an address.
+pub fn of_email(email: Str) -> Text? {
+  if not account.is_email(unicode.trim(email)) { return none }
+
+  address = unicode.name_key(email)
+  (tagged, after_at) = address.cut('@')
+  domain = try after_at
+  mailbox = if tagged.starts_with("+") { tagged } else { tagged.cut('+').0 }
+  if domain is "gmail.com" | "googlemail.com" { return "{mailbox.replace(".", "")}@gmail.com" }
+
+  "{mailbox}@{domain}"
+}
+
+// ## Phones
+
+// As in 1 for North America, or 44 for Britain.
+pub type CountryCode = Int where 1 <= it <= 999
+
+// Returns the number in international form, with any extension after an "x", since colleagues share
+// the rest. A number with no country code is in `home`. Returns none if it isn't a phone number.
+pub fn of_phone(phone: Str, home: CountryCode) -> Text? {
+  typed = unicode.nfkc(phone).lower_ascii().replace("extension", "x").replace("ext", "x")
+  marked = typed.replace("#", "x")
+  (main, extension) = marked.cut('x')
+  number = try international(main, home)
+  digits = try digits_of(extension else "")
+  if digits.is_empty() { "+{number}" } else { "+{number}x{digits}" }
+}
+
+fn international(number: Str, home: CountryCode) -> Text? {
+  // In "+44 (0)20 …", the zero is only dialed from inside the country.
+  digits = try digits_of(number.replace("(0)", ""))
+  if not (5 <= digits.size <= 18) { return none }
+
+  has_plus = number.bytes.first_where(byte => byte == '+' or byte.is_digit()) == '+'
+  exit_code = if home == 1 and digits.starts_with("011") { "011" } else { "00" }
+  with_country = if has_plus { some(digits[..]) } else { digits.strip_prefix(exit_code) }
+  national = match with_country {
+    some(full) => full.strip_prefix("{home}") else return full
+    none => if home == 1 and digits.size == 11 { digits.trim_prefix("1") } else { digits[..] }
+  }
+
+  "{home}{national.trim_prefix("0")}"
+}
+
+// Drops spaces and punctuation. Returns none if there's a letter.
+fn digits_of(text: Str) -> Text? {
+  var digits = ""
+  for c in text.chars {
+    if unicode.is_letter(c) { return none }
+    if unicode.digit_value(c) is some(digit) { digits.add_int(digit) }
+  }
+
+  digits
+}

@@ -21,6 +21,10 @@ pub Role is Row
 pub type Member = SignedIn<Text>
 pub type Manager = Staff<Text>
 
+pub fn account_id(member: Member) -> Int {
+  member.id.to_int() else panic("sign_in only returns an account's id")
+}
+
 // The first migration adds this account, which is a manager's.
 const admin_id: Str = "1"
 
@@ -64,3 +68,19 @@ pub Companies is row_ids.Table {
 }
 
 pub fn companies(_: Member) -> sql.Writable<Companies, sql.Everyone> { Companies.rows() }
+
+pub type Contacts {}
+Contacts is tables.Shared { name = "contact" }
+
+pub Contacts is row_ids.Table {
+  Key = Int
+  fn column() -> row_ids.Column { Contacts.whole().ids_in("id") }
+}
+
+pub fn contacts(_: Member) -> sql.Rows<Contacts> { Contacts.rows().read_only() }
+pub fn contacts_to_write(_: Member) -> sql.Writable<Contacts, sql.Everyone> { Contacts.rows() }
+
+pub type Values {}
+Values is tables.Shared { name = "field_value" }
+
+pub fn values(_: Member) -> sql.Writable<Values, sql.Everyone> { Values.rows() }

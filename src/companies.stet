@@ -43,3 +43,9 @@ fn list_companies(member: Member, filter: Filter, paging: Paging) -> Page<Compan
 fn show_company(member: Member, edit tx: Tx, id: Id<Companies>) -> Company {
   error.found(tx.find<Company>(access.companies(member), id))
 }
+
+// Refuses a request whose `company_id` names no company.
+pub fn check_exists(edit tx: Tx, member: Member, id: Id<Companies>) {
+  found = tx.find<Company>(access.companies(member), id)
+  _ = error.check_field("company_id", found, "isn't a company's id")
+}

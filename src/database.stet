@@ -1,5 +1,6 @@
 // The tables, and the rules that the database keeps whichever route writes to it.
 import server/db
+import server/db_rules
 import server/idempotency_sql
 
 pub type Migrations {}
@@ -25,5 +26,26 @@ pub Migrations is db.Schema {
       "create_company",
       "create table company (id bigserial primary key, name text not null)",
     ),
+    db.step(
+      "create_contact",
+      """
+        create table contact (id bigserial primary key);
+        create table field_value (
+          id bigserial primary key,
+          contact_id bigint not null references contact,
+          field text not null,
+          text text,
+          company_id bigint references company,
+          match_key text,
+          source text not null,
+          trust text not null,
+          collected_at timestamptz not null,
+          added_by bigint not null references account,
+          check ((field = 'company') = (company_id is not null)),
+          check ((field = 'company') = (text is null)));
+        create index value_by_contact on field_value (contact_id)
+        """,
+    ),
+    db_rules.on_update("value_is_final", "field_value", "false"),
   ]
 }

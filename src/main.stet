@@ -12,11 +12,15 @@ import server/http
 import ./access { Role }
 import ./accounts
 import ./companies
+import ./contacts
 import ./database
+import ./details
+import ./match_keys
 
 fn add_routes(edit router: http.Router<Text>) {
   accounts.add_routes(edit router)
   companies.add_routes(edit router)
+  contacts.add_routes(edit router)
   router.health("/healthz", () => true)
 }
 
@@ -30,6 +34,7 @@ pub fn main() {
     fail config.invalid("ADMIN_TOKEN", "it's under 16 bytes, so it could be guessed")
   }
 
+  home_country: match_keys.CountryCode = settings.int("PHONE_COUNTRY_CODE", 1, 999) else 1
   http_config = http.Config { max_body: 65_536, staff_role: Int(Role.manager) }
 
   // Check the settings first, since a migration can't be undone.
@@ -43,7 +48,7 @@ pub fn main() {
   // Up to four cores serve requests. They share what's created above, and the database's
   // connections.
   cores.each(config.core_count(port), _ => {
-    with Db = opened {
+    with Db = opened, settings.Given = settings.give(details.Home { country: home_country }) {
       http.serve(
         host,
         port,

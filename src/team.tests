@@ -27,3 +27,8 @@ pub fn hire(name: Str, role: Str = "rep") -> TestClient {
   id = admin().post("/accounts", body).int_at("id")
   with_token(name, admin().post("/accounts/{id}/token", "").text_at("token"))
 }
+
+// Returns the id of a new contact. `fields` is the inside of a JSON object.
+pub fn add_contact(rep: TestClient, fields: Str, source: Str = "web_form") -> Int {
+  rep.post("/contacts", "\{\"source\":\"{source}\",{fields}}").int_at("id")
+}

@@ -1,0 +1,81 @@
+import keys
+import server/scenarios
+import server/test_db
+import ./team { hire, with_server }
+
+with scenarios
+with Keys, keys.KeyChecks = team.server_keys()
+
+test "a contact's page shows each field with its source" {
+  with_server(() => {
+    (ann, bo) = (hire("ann"), hire("bo"))
+    _ = ann.post("/companies", `{"name":"Acme"}`)
+    added = ann.post(
+      "/contacts",
+      """
+        \{"source":"trade_show","collected_at":"2026-10-01T12:00:00Z","name":" Pat Lee ",
+         "email":"Pat@acme.com","title":"Buyer","company_id":1}
+        """,
+    )
+    expect added.status() == 201
+
+    page = bo.get("/contacts/1")
+    expect page.body == added.body
+    expect page.text_at("name.text") == "Pat Lee" and page.text_at("email.text") == "Pat@acme.com"
+    expect page.text_at("company.text") == "Acme" and page.int_at("company.company_id") == 1
+    expect page.json_at("phone") == "null"
+    field = each("name", "email", "title", "company")
+    expect page.text_at("{field}.source") == "trade_show"
+    expect page.text_at("{field}.collected_at") == "2026-10-01T12:00:00.000Z"
+    expect page.int_at("{field}.added_by") == 2
+    expect bo.get("/contacts/2").status() == 404
+  })
+}
+
+test "only a phone call confirms a value, unless the rep says otherwise" {
+  with_server(() => {
+    ann = hire("ann")
+    for (source, fields, trust) in [
+      ("web_form", `"name":"Pat"`, "imported"),
+      ("trade_show", `"name":"Pat"`, "imported"),
+      ("other", `"name":"Pat"`, "imported"),
+      ("phone_call", `"name":"Pat"`, "confirmed"),
+      ("phone_call", `"name":"Pat","trust":"imported"`, "imported"),
+      ("web_form", `"name":"Pat","trust":"confirmed"`, "confirmed"),
+    ] {
+      id = team.add_contact(ann, fields, source)
+      expect ann.get("/contacts/{id}").text_at("name.trust") == trust
+    }
+  })
+}
+
+test "bad details are refused, and nothing is saved" {
+  with_server(() => {
+    ann = hire("ann")
+    for body in [
+      `{"name":"Pat"}`,
+      `{"source":"web_form","title":"Buyer"}`,
+      `{"source":"web_form","name":" "}`,
+      `{"source":"web_form","name":"Pat\u0000"}`,
+      `{"source":"web_form","email":"pat"}`,
+      `{"source":"web_form","phone":"n/a"}`,
+      `{"source":"web_form","name":"Pat","company_id":7}`,
+      `{"source":"web_form","name":"Pat","collected_at":"2027-03-02T00:00:00Z"}`,
+      `{"source":"web_form","name":"Pat","collected_at":"0001-01-01T00:00:00Z"}`,
+    ] {
+      expect ann.post("/contacts", body).status() == 400
+    }
+
+    expect test_db.rows("select id from contact").is_empty()
+  })
+}
+
+test "a retry doesn't add a contact twice, even if a reply is lost" {
+  with_server(() => {
+    ann = hire("ann").with_header("idempotency-key", "k")
+    body = `{"source":"web_form","name":"Pat"}`
+    _ = simulate(only: [:lost_reply], () => ann.post("/contacts", body))
+    expect ann.post("/contacts", body).status() == 201
+    expect test_db.rows("select id from contact").size == 1
+  })
+}

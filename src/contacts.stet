@@ -1,6 +1,6 @@
-// The routes that add contacts and show them.
+// The routes that add contacts, correct them and show them.
 import error
-import server/db { Tx }
+import server/db { Page, Tx }
 import server/http { Created }
 import server/row
 import server/row_ids { Id }
@@ -8,11 +8,16 @@ import server/verbs { Verbs }
 import ./access { Contacts, Member }
 import ./cards { Card }
 import ./details { Details }
+import ./inputs { Paging }
 import ./people
+import ./values { Value }
 
 pub fn add_routes(edit router: http.Router<Text>) {
   router.change_then("POST /contacts", add_contact, created_page)
   router.query("GET /contacts/:id", show_page)
+  router.change_then("POST /contacts/:id/values", add_values, updated_page)
+  router.query("GET /contacts/:id/values", list_values)
+  router.change("DELETE /contacts/:id/values/:value_id", remove_value)
 }
 
 // What a change returns if its reply is a contact's page. Only the id is kept for a retry, which
@@ -38,4 +43,30 @@ fn show_page(member: Member, edit tx: Tx, id: Id<Contacts>) -> Card {
 
 fn created_page(member: Member, edit tx: Tx, id: Id<Contacts>) -> Created<Card>? {
   Created(show_page(member, edit tx, id))
+}
+
+pub fn updated_page(member: Member, edit tx: Tx, id: Id<Contacts>) -> Card? {
+  show_page(member, edit tx, id)
+}
+
+// ## Values
+
+fn add_values(member: Member, edit tx: Tx, id: Id<Contacts>, new: Details) -> Changed {
+  person = people.find(edit tx, member, id)
+  details.save(edit tx, member, person, new)
+  changed(person)
+}
+
+// This includes the values that lost.
+fn list_values(member: Member, edit tx: Tx, id: Id<Contacts>, paging: Paging) -> Page<Value> {
+  person = people.find(edit tx, member, id)
+  tx.page<Value>(people.values_of(member, person), "id", paging.page())
+}
+
+// For a value that was wrong. The field's next best takes its place.
+fn remove_value(member: Member, edit tx: Tx, id: Id<Contacts>, value_id: Int) {
+  person = people.find(edit tx, member, id)
+  tx.must_change(
+    "delete from {access.values(member)} where id = {value_id} and contact_id = {person}"
+  )
 }

@@ -1,5 +1,5 @@
 import keys
-import server/scenarios
+import server/scenarios { wait }
 import server/test_db
 import ./team { hire, with_server }
 
@@ -77,5 +77,33 @@ test "a retry doesn't add a contact twice, even if a reply is lost" {
     _ = simulate(only: [:lost_reply], () => ann.post("/contacts", body))
     expect ann.post("/contacts", body).status() == 201
     expect test_db.rows("select id from contact").size == 1
+  })
+}
+
+test "a later import doesn't replace a confirmed value, and a later call does" {
+  with_server(() => {
+    ann = hire("ann")
+    _ = team.add_contact(ann, `"phone":"415 555 0100"`, "phone_call")
+    wait(1m)
+    page = ann.post("/contacts/1/values", `{"source":"web_form","phone":"555 0111","name":"Pat"}`)
+    expect page.text_at("phone.text") == "415 555 0100" and page.text_at("name.text") == "Pat"
+
+    called = ann.post("/contacts/1/values", `{"source":"phone_call","phone":"555 0122"}`)
+    expect called.text_at("phone.text") == "555 0122"
+    expect ann.get("/contacts/1/values").int_at("items.size") == 4
+    expect ann.post("/contacts/1/values", `{"source":"phone_call"}`).status() == 400
+    expect ann.post("/contacts/2/values", `{"source":"other","name":"Al"}`).status() == 404
+  })
+}
+
+test "when a wrong value is removed, the next best takes its place" {
+  with_server(() => {
+    ann = hire("ann")
+    _ = team.add_contact(ann, `"name":"Pat"`)
+    other = team.add_contact(ann, `"name":"Al"`)
+    wrong = ann.post("/contacts/1/values", `{"source":"phone_call","name":"Pta"}`).int_at("name.id")
+    expect ann.delete("/contacts/{other}/values/{wrong}").status() == 404
+    expect ann.delete("/contacts/1/values/{wrong}").status() == 204
+    expect ann.get("/contacts/1").text_at("name.text") == "Pat"
   })
 }

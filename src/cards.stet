@@ -1,6 +1,10 @@
 // A card is what the book says about one person now.
 import json { Json }
+import sql { Row }
 import ./values { Value }
+
+// One of the contacts that make up a person: the survivor, or one that was merged into it.
+pub data Record is Json, Row { id: Int, merged_at: Moment?, merged_by: Int? }
 
 pub data Card {
   id: Int,
@@ -9,12 +13,13 @@ pub data Card {
   phone: Value?,
   title: Value?,
   company: Value?,
+  merged: List<Record>,
 }
 
 pub Card is Json { writes_null = true }
 
-// `known` is every value that the team has for the person.
-pub fn Card.of(id: Int, known: [Value]) -> Card {
+// `id` is the survivor's, and `known` has every value from any of the records.
+pub fn Card.of(id: Int, records: [Record], known: [Value]) -> Card {
   // Each field is weighed by itself, so they may all come from different places.
   claim result.name == values.surviving(known, :name)
   claim result.email == values.surviving(known, :email)
@@ -29,5 +34,6 @@ pub fn Card.of(id: Int, known: [Value]) -> Card {
     phone: values.surviving(known, :phone),
     title: values.surviving(known, :title),
     company: values.surviving(known, :company),
+    merged: records.filter(record => record.id != id),
   }
 }

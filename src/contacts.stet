@@ -5,7 +5,7 @@ import server/http { Created }
 import server/row
 import server/row_ids { Id }
 import server/verbs { Verbs }
-import ./access { Contacts, Member }
+import ./access { Contacts, Manager, Member }
 import ./cards { Card }
 import ./details { Details }
 import ./inputs { Paging }
@@ -49,6 +49,10 @@ pub fn updated_page(member: Member, edit tx: Tx, id: Id<Contacts>) -> Card? {
   show_page(member, edit tx, id)
 }
 
+pub fn page_for_manager(manager: Manager, edit tx: Tx, id: Id<Contacts>) -> Card? {
+  show_page(http.caller_of_staff(manager), edit tx, id)
+}
+
 // ## Values
 
 fn add_values(member: Member, edit tx: Tx, id: Id<Contacts>, new: Details) -> Changed {
@@ -66,7 +70,8 @@ fn list_values(member: Member, edit tx: Tx, id: Id<Contacts>, paging: Paging) ->
 // For a value that was wrong. The field's next best takes its place.
 fn remove_value(member: Member, edit tx: Tx, id: Id<Contacts>, value_id: Int) {
   person = people.find(edit tx, member, id)
-  tx.must_change(
-    "delete from {access.values(member)} where id = {value_id} and contact_id = {person}"
-  )
+  tx.must_change("""
+    delete from {access.values(member)}
+    where id = {value_id} and contact_id in (select id from {people.records_of(member, person)})
+    """)
 }

@@ -47,5 +47,22 @@ pub Migrations is db.Schema {
         """,
     ),
     db_rules.on_update("value_is_final", "field_value", "false"),
+    // A merged contact keeps its row. All the rows of one person have the same survivor_id.
+    db.step(
+      "add_merging",
+      """
+        alter table contact
+          add merged_into bigint references contact check (merged_into <> id),
+          add merged_at timestamptz,
+          add merged_by bigint references account,
+          add survivor_id bigint not null generated always as (coalesce(merged_into, id)) stored;
+        create index contact_by_survivor on contact (survivor_id)
+        """,
+    ),
+    db_rules.always(
+      "survivor_is_not_merged",
+      "contact",
+      "exists (select 1 from contact s where s.id = contact.survivor_id and s.merged_into is null)",
+    ),
   ]
 }

@@ -16,11 +16,13 @@ import ./contacts
 import ./database
 import ./details
 import ./match_keys
+import ./merges
 
 fn add_routes(edit router: http.Router<Text>) {
   accounts.add_routes(edit router)
   companies.add_routes(edit router)
   contacts.add_routes(edit router)
+  merges.add_routes(edit router)
   router.health("/healthz", () => true)
 }
 

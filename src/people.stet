@@ -1,15 +1,22 @@
-// Reads what the book has about a person.
+// Reads what the book has about a person, from all the contacts that have been merged into one.
+// A person is known by the survivor's id.
 import error
 import sql
 import server/db { Tx }
 import server/row_ids { Id }
 import ./access { Contacts, Member }
-import ./cards { Card }
+import ./cards { Card, Record }
 import ./values { Value }
 
-// Fails with 404 if there's no such contact.
+// Returns the survivor, so that a merged contact's id goes on working. Fails with 404 if there's no
+// such contact.
 pub fn find(edit tx: Tx, member: Member, id: Id<Contacts>) -> Id<Contacts> {
-  error.found(tx.one<Id<Contacts>>("select id from {access.contacts(member)} where id = {id}"))
+  contacts = access.contacts(member)
+  error.found(tx.one<Id<Contacts>>("select survivor_id from {contacts} where id = {id}"))
+}
+
+pub fn records_of(member: Member, person: Id<Contacts>) -> sql.Rows<Contacts> {
+  access.contacts(member).where("survivor_id = {person}")
 }
 
 pub fn values_of(member: Member, person: Id<Contacts>) -> sql.Rows<Value> {
@@ -17,11 +24,12 @@ pub fn values_of(member: Member, person: Id<Contacts>) -> sql.Rows<Value> {
     select field_value.id, contact_id, field, coalesce(text, company.name) as text, company_id,
       source, trust, collected_at, added_by
     from {access.values(member)}
+    join {records_of(member, person)} on contact.id = contact_id
     left join {access.companies(member)} on company.id = company_id
-    where contact_id = {person}
     """
 }
 
 pub fn card(edit tx: Tx, member: Member, person: Id<Contacts>) -> Card {
-  Card.of(person.value, tx.all<Value>("select * from {values_of(member, person)}"))
+  records = tx.all<Record>("select * from {records_of(member, person)} order by id")
+  Card.of(person.value, records, tx.all<Value>("select * from {values_of(member, person)}"))
 }

@@ -2,7 +2,7 @@
 import json
 import keys { FakeKeys }
 import server/db { Schema }
-import server/scenarios { TestClient, as_user }
+import server/scenarios { Reply, TestClient, as_user }
 import server/test_db
 import ./database
 import ./main
@@ -31,4 +31,11 @@ pub fn hire(name: Str, role: Str = "rep") -> TestClient {
 // Returns the id of a new contact. `fields` is the inside of a JSON object.
 pub fn add_contact(rep: TestClient, fields: Str, source: Str = "web_form") -> Int {
   rep.post("/contacts", "\{\"source\":\"{source}\",{fields}}").int_at("id")
+}
+
+pub fn merge(manager: TestClient, survivor: Int, duplicates: List<Int>) -> Reply {
+  manager.post(
+    "/contacts/{survivor}/merge",
+    json.object().put("duplicate_ids", duplicates).finish(),
+  )
 }

@@ -1,0 +1,51 @@
+// A manager merges a group of contacts into one of them.
+//
+// A merge only points the duplicates at the survivor. Whatever was added to a contact stays on its
+// row, and a person's page reads all of their rows. So there's nothing for a merge to lose, even if
+// a rep is adding to a duplicate at that moment.
+import error
+import json { Json }
+import sql
+import server/db { Tx }
+import server/http
+import server/row_ids { Id }
+import server/verbs { Verbs }
+import ./access { Contacts, Manager, Member }
+import ./contacts { Changed }
+
+pub fn add_routes(edit router: http.Router<Text>) {
+  router.change_then("POST /contacts/:id/merge", merge, contacts.page_for_manager)
+}
+
+data Duplicates is Json { duplicate_ids: List<Int> }
+
+fn merge(manager: Manager, edit tx: Tx, id: Id<Contacts>, sent: Duplicates) -> Changed {
+  error.check(not sent.duplicate_ids.is_empty(), "name at least one duplicate")
+  error.check(not sent.duplicate_ids.has(id.value), "a contact can't be its own duplicate")
+  member = http.caller_of_staff(manager)
+  check_current(edit tx, member, [id.value] + sent.duplicate_ids)
+
+  tx.execute("""
+    update {access.contacts_to_merge(manager)}
+    set merged_into = {id}, merged_at = coalesce(merged_at, now()),
+      merged_by = coalesce(merged_by, {access.account_id(member)})
+    where survivor_id = any({sent.duplicate_ids})
+    """)
+  contacts.changed(id)
+}
+
+data Standing is sql.Row { id: Int, survivor_id: Int }
+
+// Other routes follow a merged contact to its survivor. Here that could merge someone whom the
+// manager never looked at, and a merge can't be undone.
+fn check_current(edit tx: Tx, member: Member, ids: [Int]) {
+  rows =
+    tx.all<Standing>("select id, survivor_id from {access.contacts(member)} where id = any({ids})")
+  survivors = Map.of(rows, row => (row.id, row.survivor_id))
+  for id in ids {
+    survivor = survivors.get(id) else fail error.not_found("there's no contact {id}")
+    if survivor != id {
+      fail error.conflict("contact {id} has been merged into {survivor}", code: "already_merged")
+    }
+  }
+}

@@ -1,0 +1,84 @@
+import keys
+import tasks
+import server/scenarios
+import server/test_db
+import ./team { add_contact, admin, hire, with_server }
+
+with scenarios
+with Keys, keys.KeyChecks = team.server_keys()
+
+test "each field survives from its best source, whichever contact is kept" {
+  with_server(() => {
+    ann = hire("ann")
+    call = add_contact(
+      ann,
+      `"name":"Pat Lee","phone":"555 0100","collected_at":"2025-01-01T00:00:00Z"`,
+      "phone_call",
+    )
+    form = add_contact(ann, `"name":"pat","email":"new@acme.com"`, "web_form")
+    show = add_contact(
+      ann,
+      `"email":"old@acme.com","title":"Buyer","collected_at":"2026-01-01T00:00:00Z"`,
+      "trade_show",
+    )
+
+    kept = each(call, form, show)
+    page = team.merge(admin(), kept, [call, form, show].filter(id => id != kept))
+    expect page.status() == 200 and page.int_at("id") == kept
+    for (field, text, source, contact) in [
+      ("name", "Pat Lee", "phone_call", call),
+      ("phone", "555 0100", "phone_call", call),
+      ("email", "new@acme.com", "web_form", form),
+      ("title", "Buyer", "trade_show", show),
+    ] {
+      expect page.text_at("{field}.text") == text and page.text_at("{field}.source") == source
+      expect page.int_at("{field}.contact_id") == contact
+    }
+
+    expect page.int_at("merged.size") == 2 and page.int_at("merged.0.merged_by") == 1
+    expect ann.get("/contacts/{kept}/values").int_at("items.size") == 6
+  })
+}
+
+test "a merged contact's id leads to the survivor, even after another merge" {
+  with_server(() => {
+    (ann, meg) = (hire("ann"), hire("meg", "manager"))
+    for name in ["A", "B", "C"] { _ = add_contact(ann, "\"name\":\"{name}\"") }
+    expect team.merge(meg, 2, [1]).status() == 200
+    expect team.merge(admin(), 3, [2, 2]).status() == 200
+
+    page = ann.post("/contacts/1/values", `{"source":"other","title":"Buyer"}`)
+    expect page.int_at("id") == 3 and page.text_at("title.text") == "Buyer"
+    expect page.int_at("merged.0.merged_by") == 3 and page.int_at("merged.1.merged_by") == 1
+    expect ann.get("/contacts/2").body == page.body
+    expect ann.delete("/contacts/3/values/1").status() == 204
+  })
+}
+
+test "a merge is refused whole if it's a rep's, or names a missing or a merged contact" {
+  with_server(() => {
+    ann = hire("ann")
+    for _ in 0..4 { _ = add_contact(ann, `"name":"Pat"`) }
+    _ = team.merge(admin(), 1, [2])
+    before = test_db.rows("select * from contact order by id")
+
+    expect team.merge(ann, 3, [4]).status() == 403
+    expect team.merge(admin(), 3, []).status() == 400
+    expect team.merge(admin(), 3, [4, 3]).status() == 400
+    expect team.merge(admin(), 3, [4, 9]).status() == 404
+    expect team.merge(admin(), 9, [4]).status() == 404
+    expect team.merge(admin(), 3, [4, 2]).text_at("code") == "already_merged"
+    expect team.merge(admin(), 2, [4]).text_at("code") == "already_merged"
+    expect test_db.rows("select * from contact order by id") == before
+  })
+}
+
+test "when two managers merge a pair in opposite directions, only one does" {
+  with_server(() => {
+    managers = [admin(), hire("meg", "manager")]
+    for _ in 0..2 { _ = add_contact(admin(), `"name":"Pat"`) }
+    statuses = tasks.map_index(2, i => team.merge(managers[i], 1 + i, [2 - i]).status())
+    expect statuses.sorted() == [200, 409]
+    expect admin().get("/contacts/1").body == admin().get("/contacts/2").body
+  })
+}

@@ -7,4 +7,7 @@ limits src/main.stet
 
   // One file says which rows a statement can reach. Plain SQL can reach any.
   only src/access may use server/tables
+  only src/contacts, src/mailing may use src/access.contacts_to_write
+  only src/mailing may use src/access.contacts_to_opt_in
+  only src/merges may use src/access.contacts_to_merge
   nobody may use db.unchecked

@@ -79,6 +79,7 @@ pub Contacts is row_ids.Table {
 
 pub fn contacts(_: Member) -> sql.Rows<Contacts> { Contacts.rows().read_only() }
 pub fn contacts_to_write(_: Member) -> sql.Writable<Contacts, sql.Everyone> { Contacts.rows() }
+pub fn contacts_to_opt_in(_: Manager) -> sql.Writable<Contacts, sql.Everyone> { Contacts.rows() }
 pub fn contacts_to_merge(_: Manager) -> sql.Writable<Contacts, sql.Everyone> { Contacts.rows() }
 
 pub type Values {}

@@ -4,7 +4,7 @@ import sql { Row }
 import ./values { Value }
 
 // One of the contacts that make up a person: the survivor, or one that was merged into it.
-pub data Record is Json, Row { id: Int, merged_at: Moment?, merged_by: Int? }
+pub data Record is Json, Row { id: Int, opted_out: Bool, merged_at: Moment?, merged_by: Int? }
 
 pub data Card {
   id: Int,
@@ -13,6 +13,7 @@ pub data Card {
   phone: Value?,
   title: Value?,
   company: Value?,
+  opted_out: Bool,
   merged: List<Record>,
 }
 
@@ -27,6 +28,9 @@ pub fn Card.of(id: Int, records: [Record], known: [Value]) -> Card {
   claim result.title == values.surviving(known, :title)
   claim result.company == values.surviving(known, :company)
 
+  // One opt-out is enough, and nobody is opted out who didn't ask.
+  claim result.opted_out == any record in records { record.opted_out }
+
   Card {
     id,
     name: values.surviving(known, :name),
@@ -34,6 +38,7 @@ pub fn Card.of(id: Int, records: [Record], known: [Value]) -> Card {
     phone: values.surviving(known, :phone),
     title: values.surviving(known, :title),
     company: values.surviving(known, :company),
+    opted_out: records.any(record => record.opted_out),
     merged: records.filter(record => record.id != id),
   }
 }

@@ -1,5 +1,7 @@
 // The routes that add contacts, correct them and show them.
 import error
+import format
+import json { Json }
 import server/db { Page, Tx }
 import server/http { Created }
 import server/row
@@ -26,14 +28,15 @@ pub type Changed = http.Noted<db.NoNote, Id<Contacts>>
 
 pub fn changed(id: Id<Contacts>) -> Changed { http.Noted { note: (), reply: id } }
 
-fn add_contact(member: Member, edit tx: Tx, new: Details) -> Changed {
-  error.check(new.names_someone(), "a contact needs a name, an email or a phone")
-  id = row.required(
-    tx.execute_one<Id<Contacts>>(
-      "insert into {access.contacts_to_write(member)} (id) values (default) returning id"
-    )
-  )
-  details.save(edit tx, member, id, new)
+data NewContact is Json { details: format.Flat<Details>, opted_out: Bool = false }
+
+fn add_contact(member: Member, edit tx: Tx, new: NewContact) -> Changed {
+  error.check(new.details.value.names_someone(), "a contact needs a name, an email or a phone")
+  id = row.required(tx.execute_one<Id<Contacts>>("""
+    insert into {access.contacts_to_write(member)} (opted_out) values ({new.opted_out})
+    returning id
+    """))
+  details.save(edit tx, member, id, new.details.value)
   changed(id)
 }
 

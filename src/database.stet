@@ -64,5 +64,11 @@ pub Migrations is db.Schema {
       "contact",
       "exists (select 1 from contact s where s.id = contact.survivor_id and s.merged_into is null)",
     ),
+    db.step("add_opt_out", "alter table contact add opted_out boolean not null default false"),
+    db_rules.on_update(
+      "merge_keeps_opt_out",
+      "contact",
+      "new.survivor_id = old.survivor_id or new.opted_out = old.opted_out",
+    ),
   ]
 }

@@ -15,6 +15,7 @@ import ./companies
 import ./contacts
 import ./database
 import ./details
+import ./mailing
 import ./match_keys
 import ./merges
 
@@ -23,6 +24,7 @@ fn add_routes(edit router: http.Router<Text>) {
   companies.add_routes(edit router)
   contacts.add_routes(edit router)
   merges.add_routes(edit router)
+  mailing.add_routes(edit router)
   router.health("/healthz", () => true)
 }
 

@@ -1,0 +1,60 @@
+import keys
+import tasks
+import server/scenarios
+import ./team { add_contact, admin, hire, with_server }
+
+with scenarios
+with Keys, keys.KeyChecks = team.server_keys()
+
+fn is_opted_out(id: Int) -> Bool { admin().get("/contacts/{id}").json_at("opted_out") == "true" }
+
+test "one opt-out anywhere in a chain of merges opts out the survivor" {
+  with_server(() => {
+    who = each(1..=4)
+    for id in 1..=4 {
+      _ = add_contact(admin(), "\"name\":\"Pat\",\"opted_out\":{id == who}")
+    }
+
+    _ = team.merge(admin(), 2, [1])
+    expect is_opted_out(2) == (who <= 2)
+    _ = team.merge(admin(), 4, [2, 3])
+    expect is_opted_out(4)
+  })
+}
+
+test "an opt-out isn't lost if it's sent to a contact as it's merged away" {
+  with_server(() => {
+    ann = hire("ann")
+    for _ in 0..2 { _ = add_contact(ann, `"name":"Pat"`) }
+    statuses = tasks.map_index(2, i => {
+      if i == 0 { return team.merge(admin(), 1, [2]).status() }
+      ann.put("/contacts/2/opt-out", "").status()
+    })
+
+    expect statuses == [200, 204] and is_opted_out(1)
+  })
+}
+
+test "only a manager opts someone back in, and a later merge doesn't revive the old opt-out" {
+  with_server(() => {
+    ann = hire("ann")
+    for _ in 0..3 { _ = add_contact(ann, `"name":"Pat"`) }
+    _ = team.merge(admin(), 2, [1])
+    expect ann.put("/contacts/1/opt-out", "").status() == 204
+    expect ann.put("/contacts/9/opt-out", "").status() == 404
+    expect ann.delete("/contacts/2/opt-out").status() == 403
+    expect is_opted_out(2) and not is_opted_out(3)
+
+    expect admin().delete("/contacts/2/opt-out").status() == 204
+    _ = team.merge(admin(), 3, [2])
+    expect not is_opted_out(3)
+  })
+}
+
+// Otherwise a typo would leave someone on the list who asked to be off it.
+test "a misspelled opt-out is refused" {
+  with_server(() => {
+    expect admin().post("/contacts", `{"source":"other","name":"Pat","opt_out":true}`).status()
+      == 400
+  })
+}

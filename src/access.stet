@@ -86,3 +86,8 @@ pub type Values {}
 Values is tables.Shared { name = "field_value" }
 
 pub fn values(_: Member) -> sql.Writable<Values, sql.Everyone> { Values.rows() }
+
+pub type Differences {}
+Differences is tables.Shared { name = "difference" }
+
+pub fn differences(_: Member) -> sql.Writable<Differences, sql.Everyone> { Differences.rows() }

@@ -70,5 +70,28 @@ pub Migrations is db.Schema {
       "contact",
       "new.survivor_id = old.survivor_id or new.opted_out = old.opted_out",
     ),
+    db.step(
+      "create_difference",
+      """
+        create table difference (
+          first_id bigint not null references contact,
+          second_id bigint not null references contact,
+          marked_by bigint not null references account,
+          marked_at timestamptz not null,
+          primary key (first_id, second_id),
+          check (first_id < second_id));
+        create index difference_by_second on difference (second_id)
+        """,
+    ),
+    db_rules.always(
+      "different_people_stay_apart",
+      "difference",
+      """
+        (select a.survivor_id from contact a where a.id = difference.first_id)
+          <> (select b.survivor_id from contact b where b.id = difference.second_id)
+        """,
+    ),
+    db_rules.on_update("difference_is_final", "difference", "false"),
+    db_rules.on_delete("difference_is_kept", "difference", "false"),
   ]
 }

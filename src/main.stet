@@ -15,6 +15,7 @@ import ./companies
 import ./contacts
 import ./database
 import ./details
+import ./differences
 import ./mailing
 import ./match_keys
 import ./merges
@@ -25,6 +26,7 @@ fn add_routes(edit router: http.Router<Text>) {
   contacts.add_routes(edit router)
   merges.add_routes(edit router)
   mailing.add_routes(edit router)
+  differences.add_routes(edit router)
   router.health("/healthz", () => true)
 }
 

@@ -12,6 +12,7 @@ import server/row_ids { Id }
 import server/verbs { Verbs }
 import ./access { Contacts, Manager, Member }
 import ./contacts { Changed }
+import ./differences
 
 pub fn add_routes(edit router: http.Router<Text>) {
   router.change_then("POST /contacts/:id/merge", merge, contacts.page_for_manager)
@@ -23,7 +24,9 @@ fn merge(manager: Manager, edit tx: Tx, id: Id<Contacts>, sent: Duplicates) -> C
   error.check(not sent.duplicate_ids.is_empty(), "name at least one duplicate")
   error.check(not sent.duplicate_ids.has(id.value), "a contact can't be its own duplicate")
   member = http.caller_of_staff(manager)
-  check_current(edit tx, member, [id.value] + sent.duplicate_ids)
+  group = [id.value] + sent.duplicate_ids
+  check_current(edit tx, member, group)
+  differences.check_none_among(edit tx, member, group)
 
   tx.execute("""
     update {access.contacts_to_merge(manager)}

@@ -39,3 +39,7 @@ pub fn merge(manager: TestClient, survivor: Int, duplicates: List<Int>) -> Reply
     json.object().put("duplicate_ids", duplicates).finish(),
   )
 }
+
+pub fn mark_different(rep: TestClient, id: Int, other_id: Int) -> Reply {
+  rep.put("/contacts/{id}/different-from/{other_id}", "")
+}

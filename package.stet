@@ -10,4 +10,5 @@ limits src/main.stet
   only src/contacts, src/mailing may use src/access.contacts_to_write
   only src/mailing may use src/access.contacts_to_opt_in
   only src/merges may use src/access.contacts_to_merge
+  only src/deals may use src/access.deals
   nobody may use db.unchecked

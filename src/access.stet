@@ -91,3 +91,17 @@ pub type Differences {}
 Differences is tables.Shared { name = "difference" }
 
 pub fn differences(_: Member) -> sql.Writable<Differences, sql.Everyone> { Differences.rows() }
+
+pub type Deals {}
+
+Deals is tables.Shared {
+  name = "deal"
+  fixed = ["contact_id"]
+}
+
+pub Deals is row_ids.Table {
+  Key = Int
+  fn column() -> row_ids.Column { Deals.whole().ids_in("id") }
+}
+
+pub fn deals(_: Member) -> sql.Writable<Deals, sql.Everyone> { Deals.rows() }

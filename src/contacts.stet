@@ -9,6 +9,7 @@ import server/row_ids { Id }
 import server/verbs { Verbs }
 import ./access { Contacts, Manager, Member }
 import ./cards { Card }
+import ./deals { Deal }
 import ./details { Details }
 import ./inputs { Paging }
 import ./people
@@ -40,19 +41,25 @@ fn add_contact(member: Member, edit tx: Tx, new: NewContact) -> Changed {
   changed(id)
 }
 
-fn show_page(member: Member, edit tx: Tx, id: Id<Contacts>) -> Card {
-  people.card(edit tx, member, people.find(edit tx, member, id))
+pub data ContactPage is Json { card: format.Flat<Card>, deals: List<Deal> }
+
+fn show_page(member: Member, edit tx: Tx, id: Id<Contacts>) -> ContactPage {
+  person = people.find(edit tx, member, id)
+  ContactPage {
+    card: format.Flat(people.card(edit tx, member, person)),
+    deals: deals.of_person(edit tx, member, person),
+  }
 }
 
-fn created_page(member: Member, edit tx: Tx, id: Id<Contacts>) -> Created<Card>? {
+fn created_page(member: Member, edit tx: Tx, id: Id<Contacts>) -> Created<ContactPage>? {
   Created(show_page(member, edit tx, id))
 }
 
-pub fn updated_page(member: Member, edit tx: Tx, id: Id<Contacts>) -> Card? {
+pub fn updated_page(member: Member, edit tx: Tx, id: Id<Contacts>) -> ContactPage? {
   show_page(member, edit tx, id)
 }
 
-pub fn page_for_manager(manager: Manager, edit tx: Tx, id: Id<Contacts>) -> Card? {
+pub fn page_for_manager(manager: Manager, edit tx: Tx, id: Id<Contacts>) -> ContactPage? {
   show_page(http.caller_of_staff(manager), edit tx, id)
 }
 

@@ -93,5 +93,22 @@ pub Migrations is db.Schema {
     ),
     db_rules.on_update("difference_is_final", "difference", "false"),
     db_rules.on_delete("difference_is_kept", "difference", "false"),
+    db.step(
+      "create_deal",
+      """
+        create table deal (
+          id bigserial primary key,
+          contact_id bigint not null references contact,
+          title text not null,
+          amount_cents bigint not null check (amount_cents >= 0),
+          stage text not null,
+          company_id bigint references company,
+          added_by bigint not null references account,
+          added_at timestamptz not null);
+        create index deal_by_contact on deal (contact_id, id);
+        create index deal_by_company on deal (company_id, id)
+        """,
+    ),
+    db_rules.on_delete("deal_is_kept", "deal", "false"),
   ]
 }

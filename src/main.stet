@@ -14,6 +14,7 @@ import ./accounts
 import ./companies
 import ./contacts
 import ./database
+import ./deals
 import ./details
 import ./differences
 import ./mailing
@@ -27,6 +28,7 @@ fn add_routes(edit router: http.Router<Text>) {
   merges.add_routes(edit router)
   mailing.add_routes(edit router)
   differences.add_routes(edit router)
+  deals.add_routes(edit router)
   router.health("/healthz", () => true)
 }
 

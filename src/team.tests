@@ -43,3 +43,8 @@ pub fn merge(manager: TestClient, survivor: Int, duplicates: List<Int>) -> Reply
 pub fn mark_different(rep: TestClient, id: Int, other_id: Int) -> Reply {
   rep.put("/contacts/{id}/different-from/{other_id}", "")
 }
+
+pub fn add_deal(rep: TestClient, contact: Int, title: Str) -> Reply {
+  terms = json.object().text("title", title).int("amount_cents", 5_000).finish()
+  rep.post("/contacts/{contact}/deals", terms)
+}

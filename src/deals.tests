@@ -1,0 +1,61 @@
+import keys
+import tasks
+import server/scenarios
+import ./team { add_contact, admin, hire, merge, with_server }
+
+with scenarios
+with Keys, keys.KeyChecks = team.server_keys()
+
+test "the survivor's page has every deal of the group, even identical ones, and no others" {
+  with_server(() => {
+    ann = hire("ann")
+    for id in 1..=4 {
+      _ = add_contact(ann, `"name":"Pat"`)
+      expect team.add_deal(ann, id, "Renewal").status() == 201
+    }
+
+    _ = merge(admin(), 2, [1])
+    page = merge(admin(), 3, [2])
+    expect page.int_at("deals.size") == 3 and ann.get("/deals").int_at("items.size") == 4
+    for i in 0..3 {
+      expect page.int_at("deals.{i}.id") == i + 1 and page.int_at("deals.{i}.contact_id") == i + 1
+      expect page.int_at("deals.{i}.survivor_id") == 3
+    }
+  })
+}
+
+test "a deal that's added during a merge reaches the survivor" {
+  with_server(() => {
+    ann = hire("ann")
+    for _ in 0..2 { _ = add_contact(ann, `"name":"Pat"`) }
+    statuses = simulate(only: [], () => tasks.map_index(2, i => {
+      if i == 0 { merge(admin(), 1, [2]).status() } else { team.add_deal(ann, 2, "Pilot").status() }
+    }))
+
+    expect statuses == [200, 201] and ann.get("/contacts/1").int_at("deals.size") == 1
+  })
+}
+
+test "a rep changes a deal's terms, and finds it by them" {
+  with_server(() => {
+    ann = hire("ann")
+    _ = ann.post("/companies", `{"name":"Acme"}`)
+    pat = add_contact(ann, `"name":"Pat"`)
+    for title in ["Pilot", "Renewal"] { _ = team.add_deal(ann, pat, title) }
+
+    won = ann.patch("/deals/2", `{"stage":"won","company_id":1}`)
+    expect won.text_at("stage") == "won" and won.int_at("amount_cents") == 5_000
+    expect ann.get("/deals/2").body == won.body
+    for query in ["stage=won", "company_id=1"] {
+      expect ann.get("/deals?{query}").json_at("items") == "[{won.body}]"
+    }
+
+    expect not ann.patch("/deals/2", `{"company_id":null}`).contains("company_id")
+    for bad in [`{"amount_cents":-1}`, `{"company_id":9}`, `{"contact_id":1}`] {
+      expect ann.patch("/deals/2", bad).status() == 400
+    }
+
+    expect ann.patch("/deals/9", "\{}").status() == 404
+    expect team.add_deal(ann, 9, "Pilot").status() == 404
+  })
+}

@@ -11,4 +11,5 @@ limits src/main.stet
   only src/mailing may use src/access.contacts_to_opt_in
   only src/merges may use src/access.contacts_to_merge
   only src/deals may use src/access.deals
+  only src/notes may use src/access.notes
   nobody may use db.unchecked

@@ -105,3 +105,17 @@ pub Deals is row_ids.Table {
 }
 
 pub fn deals(_: Member) -> sql.Writable<Deals, sql.Everyone> { Deals.rows() }
+
+pub type Notes {}
+
+Notes is tables.Shared {
+  name = "note"
+  fixed = ["contact_id"]
+}
+
+pub Notes is row_ids.Table {
+  Key = Int
+  fn column() -> row_ids.Column { Notes.whole().ids_in("id") }
+}
+
+pub fn notes(_: Member) -> sql.Writable<Notes, sql.Everyone> { Notes.rows() }

@@ -110,5 +110,18 @@ pub Migrations is db.Schema {
         """,
     ),
     db_rules.on_delete("deal_is_kept", "deal", "false"),
+    db.step(
+      "create_note",
+      """
+        create table note (
+          id bigserial primary key,
+          contact_id bigint not null references contact,
+          text text not null,
+          added_by bigint not null references account,
+          added_at timestamptz not null);
+        create index note_by_contact on note (contact_id, id)
+        """,
+    ),
+    db_rules.on_delete("note_is_kept", "note", "false"),
   ]
 }

@@ -20,6 +20,7 @@ import ./differences
 import ./mailing
 import ./match_keys
 import ./merges
+import ./notes
 
 fn add_routes(edit router: http.Router<Text>) {
   accounts.add_routes(edit router)
@@ -29,6 +30,7 @@ fn add_routes(edit router: http.Router<Text>) {
   mailing.add_routes(edit router)
   differences.add_routes(edit router)
   deals.add_routes(edit router)
+  notes.add_routes(edit router)
   router.health("/healthz", () => true)
 }
 

@@ -48,3 +48,7 @@ pub fn add_deal(rep: TestClient, contact: Int, title: Str) -> Reply {
   terms = json.object().text("title", title).int("amount_cents", 5_000).finish()
   rep.post("/contacts/{contact}/deals", terms)
 }
+
+pub fn add_note(rep: TestClient, contact: Int, text: Str) -> Reply {
+  rep.post("/contacts/{contact}/notes", json.object().text("text", text).finish())
+}

@@ -2,6 +2,7 @@
 import error
 import format
 import json { Json }
+import sql
 import server/db { Page, Tx }
 import server/http { Created }
 import server/row
@@ -11,12 +12,13 @@ import ./access { Contacts, Manager, Member }
 import ./cards { Card }
 import ./deals { Deal }
 import ./details { Details }
-import ./inputs { Paging }
+import ./inputs { Line, Paging }
 import ./people
 import ./values { Value }
 
 pub fn add_routes(edit router: http.Router<Text>) {
   router.change_then("POST /contacts", add_contact, created_page)
+  router.query("GET /contacts", list_contacts)
   router.query("GET /contacts/:id", show_page)
   router.change_then("POST /contacts/:id/values", add_values, updated_page)
   router.query("GET /contacts/:id/values", list_values)
@@ -46,7 +48,7 @@ pub data ContactPage is Json { card: format.Flat<Card>, deals: List<Deal> }
 fn show_page(member: Member, edit tx: Tx, id: Id<Contacts>) -> ContactPage {
   person = people.find(edit tx, member, id)
   ContactPage {
-    card: format.Flat(people.card(edit tx, member, person)),
+    card: format.Flat(people.cards_of(edit tx, member, [person.value])[0]),
     deals: deals.of_person(edit tx, member, person),
   }
 }
@@ -63,6 +65,37 @@ pub fn page_for_manager(manager: Manager, edit tx: Tx, id: Id<Contacts>) -> Cont
   show_page(http.caller_of_staff(manager), edit tx, id)
 }
 
+// ## The list
+
+data Filter { search: Line?, opted_out: Bool? }
+
+// A blank `opted_out` is refused, or it would put those who opted out on a mailing list.
+Filter is http.Query { null_is_none = false }
+
+data Listed is sql.Row { id: Int }
+
+fn list_contacts(member: Member, edit tx: Tx, filter: Filter, paging: Paging) -> Page<Card> {
+  contacts = access.contacts(member)
+  var rows = contacts.where("merged_into is null")
+  if filter.search is some(part) {
+    rows = rows.where("""
+      id in (
+        select c.survivor_id from {contacts} c join {access.values(member)} v on v.contact_id = c.id
+        where v.text ilike '%' || {db.escape_like(part)} || '%')
+      """)
+  }
+
+  if filter.opted_out is some(is_wanted) {
+    rows = rows.where("""
+      {is_wanted} = exists (
+        select 1 from {contacts} c where c.survivor_id = contact.id and c.opted_out)
+      """)
+  }
+
+  found = tx.page<Listed>(rows, "id", paging.page())
+  Page { items: people.cards_of(edit tx, member, found.items.map(row => row.id)), next: found.next }
+}
+
 // ## Values
 
 fn add_values(member: Member, edit tx: Tx, id: Id<Contacts>, new: Details) -> Changed {
@@ -74,7 +107,7 @@ fn add_values(member: Member, edit tx: Tx, id: Id<Contacts>, new: Details) -> Ch
 // This includes the values that lost.
 fn list_values(member: Member, edit tx: Tx, id: Id<Contacts>, paging: Paging) -> Page<Value> {
   person = people.find(edit tx, member, id)
-  tx.page<Value>(people.values_of(member, person), "id", paging.page())
+  tx.page<Value>(people.values_of(member, [person.value]), "id", paging.page())
 }
 
 // For a value that was wrong. The field's next best takes its place.

@@ -107,3 +107,36 @@ test "when a wrong value is removed, the next best takes its place" {
     expect ann.get("/contacts/1").text_at("name.text") == "Pat"
   })
 }
+
+fn listed(query: Str) -> List<Int> {
+  page = team.admin().get("/contacts?{query}")
+  List.filled_by(page.int_at("items.size"), i => page.int_at("items.{i}.id"))
+}
+
+test "the list has each person once, and finds them by any of their values" {
+  with_server(() => {
+    ann = hire("ann")
+    _ = team.add_contact(ann, `"name":"Patricia Lee","opted_out":true`)
+    _ = team.add_contact(ann, `"name":"Al Diaz","email":"al@acme.com"`)
+    _ = team.add_contact(ann, `"name":"Pat Lee"`, "phone_call")
+    _ = team.merge(team.admin(), 3, [1])
+
+    expect listed("") == [2, 3]
+    expect listed("search=patricia") == [3] and listed("search=ACME") == [2]
+    expect listed("search=_").is_empty()
+    expect listed("opted_out=false") == [2] and listed("opted_out=true") == [3]
+    expect ann.get("/contacts?opted_out=").status() == 400
+
+    rest = ann.get("/contacts?after={ann.get("/contacts?limit=1").text_at("next")}")
+    expect rest.int_at("items.size") == 1 and rest.text_at("items.0.name.text") == "Pat Lee"
+  })
+}
+
+test "a contact whose only value was removed still has a page" {
+  with_server(() => {
+    ann = hire("ann")
+    _ = team.add_contact(ann, `"name":"Pat"`)
+    expect ann.delete("/contacts/1/values/1").status() == 204
+    expect ann.get("/contacts/1").json_at("name") == "null"
+  })
+}

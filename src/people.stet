@@ -1,7 +1,7 @@
 // Reads what the book has about a person, from all the contacts that have been merged into one.
 // A person is known by the survivor's id.
 import error
-import sql
+import sql { Row }
 import server/db { Tx }
 import server/row_ids { Id }
 import ./access { Contacts, Member }
@@ -19,17 +19,36 @@ pub fn records_of(member: Member, person: Id<Contacts>) -> sql.Rows<Contacts> {
   access.contacts(member).where("survivor_id = {person}")
 }
 
-pub fn values_of(member: Member, person: Id<Contacts>) -> sql.Rows<Value> {
+pub data PersonsValue is Row { survivor_id: Int, value: Value }
+
+pub fn values_of(member: Member, persons: [Int]) -> sql.Rows<PersonsValue> {
   """
-    select field_value.id, contact_id, field, coalesce(text, company.name) as text, company_id,
-      source, trust, collected_at, added_by
+    select survivor_id, field_value.id, contact_id, field, coalesce(text, company.name) as text,
+      company_id, source, trust, collected_at, added_by
     from {access.values(member)}
-    join {records_of(member, person)} on contact.id = contact_id
+    join {access.contacts(member)} on contact.id = contact_id
     left join {access.companies(member)} on company.id = company_id
+    where survivor_id = any({persons})
     """
 }
 
-pub fn card(edit tx: Tx, member: Member, person: Id<Contacts>) -> Card {
-  records = tx.all<Record>("select * from {records_of(member, person)} order by id")
-  Card.of(person.value, records, tx.all<Value>("select * from {values_of(member, person)}"))
+data PersonsRecord is Row { survivor_id: Int, record: Record }
+
+// Returns a card for each of these survivors, in the same order.
+pub fn cards_of(edit tx: Tx, member: Member, persons: [Int]) -> List<Card> {
+  var records = Map<Int, List<Record>>(), known = Map<Int, List<Value>>()
+  for row in tx.all<PersonsRecord>(
+    "select * from {access.contacts(member)} where survivor_id = any({persons}) order by id"
+  ) {
+    records.get_or_insert(row.survivor_id, []).push(row.record)
+  }
+
+  for row in tx.all<PersonsValue>("select * from {values_of(member, persons)} v") {
+    known.get_or_insert(row.survivor_id, []).push(row.value)
+  }
+
+  persons.map(id => {
+    own = records.get(id) else panic("a survivor is one of its own records")
+    Card.of(id, own, known.get(id) else [])  // Reps may have removed every value.
+  })
 }

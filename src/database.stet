@@ -123,5 +123,9 @@ pub Migrations is db.Schema {
         """,
     ),
     db_rules.on_delete("note_is_kept", "note", "false"),
+    db.step(
+      "index_match_keys",
+      "create index value_by_key on field_value (field, match_key) where match_key is not null",
+    ),
   ]
 }

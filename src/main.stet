@@ -21,6 +21,7 @@ import ./mailing
 import ./match_keys
 import ./merges
 import ./notes
+import ./suggestions
 
 fn add_routes(edit router: http.Router<Text>) {
   accounts.add_routes(edit router)
@@ -31,6 +32,7 @@ fn add_routes(edit router: http.Router<Text>) {
   differences.add_routes(edit router)
   deals.add_routes(edit router)
   notes.add_routes(edit router)
+  suggestions.add_routes(edit router)
   router.health("/healthz", () => true)
 }
 

@@ -1,0 +1,63 @@
+// Suggests likely duplicates: two people who share a normalized email, phone or name, and who
+// haven't been marked as different. Every value counts, even one that no longer shows on the page,
+// since an old address still says who someone is.
+import json { Json }
+import sql { Row }
+import server/db { Page, Tx }
+import server/http
+import server/row_ids { Id }
+import server/verbs { Verbs }
+import ./access { Contacts, Member }
+import ./differences
+import ./inputs { Paging }
+import ./people
+import ./values { Field }
+
+pub fn add_routes(edit router: http.Router<Text>) {
+  router.read("GET /duplicates", list_pairs)
+  router.query("GET /contacts/:id/duplicates", list_for_contact)
+}
+
+// An email scores 4, a phone 2 and a name 1. An email is usually one person's, while colleagues
+// share phones and strangers share names.
+data Pair is Json, Row { contact_id: Int, other_id: Int, matches: List<Field>, score: Int }
+
+// Has each pair both ways around. The lateral join lets a page stop once it's full, without working
+// out every pair in the book.
+fn pairs(member: Member) -> sql.Rows<Pair> {
+  (contacts, values) = (access.contacts(member), access.values(member))
+  marks = differences.all_marks(member)
+  """
+    select person.id as contact_id, other_id, matches, score
+    from {contacts} person, lateral (
+      select other_id, array_agg(field order by field) as matches,
+        sum(case field when 'email' then 4 when 'phone' then 2 else 1 end) as score
+      from (
+        select distinct other.survivor_id as other_id, own.field
+        from (
+          select distinct field, match_key
+          from {contacts} c join {values} v on v.contact_id = c.id
+          where c.survivor_id = person.id and match_key is not null) own
+        join {values} theirs on theirs.field = own.field and theirs.match_key = own.match_key
+        join {contacts} other on other.id = theirs.contact_id
+        where other.survivor_id <> person.id) shared
+      where other_id not in (
+        select second_survivor from {marks} m where first_survivor = person.id
+        union all
+        select first_survivor from {marks} m where second_survivor = person.id)
+      group by other_id) matched
+    where person.merged_into is null
+    """
+}
+
+data Filter is http.Query { min_score: Int = 1 }
+
+fn list_pairs(member: Member, filter: Filter, paging: Paging) -> Page<Pair> {
+  rows = pairs(member).where("contact_id < other_id and score >= {filter.min_score}")
+  db.page<Pair>(rows, "contact_id, other_id", paging.page())
+}
+
+fn list_for_contact(member: Member, edit tx: Tx, id: Id<Contacts>, paging: Paging) -> Page<Pair> {
+  rows = pairs(member).where("contact_id = {people.find(edit tx, member, id)}")
+  tx.page<Pair>(rows, "score desc, other_id desc", paging.page())
+}

@@ -1,0 +1,66 @@
+import keys
+import server/scenarios
+import ./team { add_contact, admin, merge, with_server }
+
+with scenarios
+with Keys, keys.KeyChecks = team.server_keys()
+
+// Reads one pair at a time, so that it tests the paging too.
+fn suggested(path: Str, query: Str = "") -> List<Text> {
+  var found = List<Text>(), after = ""
+  loop {
+    page = json.decode<Page<Pair>>(admin().get("{path}?limit=1&after={after}&{query}").body)
+    for pair in page.items {
+      matches = pair.matches.map(field => field.name).join("+")
+      found.push("{pair.contact_id} {pair.other_id} {matches} {pair.score}")
+    }
+
+    after = page.next else return found
+  }
+}
+
+test "people are suggested by a normalized phone, email or name, and the likeliest come first" {
+  with_server(() => {
+    for fields in [
+      `"name":"José Díaz","email":"jose@acme.com","phone":"(415) 555-0100","title":"Buyer"`,
+      `"name":"DIAZ, Jose"`,
+      `"phone":"+1 415 555 0100"`,
+      `"email":"Jose+expo@ACME.com","name":"Mr. Jose Diaz"`,
+      `"name":"Al Stone","phone":"415 555 0100 x2","title":"Buyer"`,
+      `"name":"?"`,
+      `"name":"?"`,
+    ] {
+      _ = add_contact(admin(), fields)
+    }
+
+    (by_name, by_phone, by_both) = ("1 2 name 1", "1 3 phone 2", "1 4 email+name 5")
+    expect suggested("/contacts/1/duplicates") == [by_both, by_phone, by_name]
+    expect suggested("/contacts/3/duplicates") == ["3 1 phone 2"]
+    expect suggested("/duplicates") == [by_name, by_phone, by_both, "2 4 name 1"]
+    expect suggested("/duplicates", "min_score=2") == [by_phone, by_both]
+    expect admin().get("/contacts/9/duplicates").status() == 404
+  })
+}
+
+test "a survivor is suggested by its duplicates' old values, and stops at their marks" {
+  with_server(() => {
+    _ = add_contact(admin(), `"email":"old@acme.com"`)
+    _ = add_contact(admin(), `"email":"new@acme.com"`, "phone_call")
+    for _ in 0..2 { _ = add_contact(admin(), `"email":"old@acme.com"`) }
+    _ = team.mark_different(admin(), 1, 4)
+    _ = merge(admin(), 2, [1])
+    expect suggested("/duplicates") == ["2 3 email 4", "3 4 email 4"]
+    expect suggested("/contacts/4/duplicates") == ["4 3 email 4"]
+
+    _ = merge(admin(), 2, [3])
+    expect suggested("/duplicates").is_empty()
+  })
+}
+
+test "a number with no country code is read as one in the team's country" {
+  team.with_settings(["PHONE_COUNTRY_CODE=44"], () => {
+    _ = add_contact(admin(), `"phone":"020 7946 0958"`)
+    _ = add_contact(admin(), `"phone":"+44 20 7946 0958"`)
+    expect suggested("/duplicates") == ["1 2 phone 2"]
+  })
+}

@@ -1,0 +1,138 @@
+#!/usr/bin/env python3
+"""Runs two copies of the built server on one database, races them, and sends the largest requests."""
+import json
+import os
+import random
+import subprocess
+import time
+import urllib.error
+import urllib.request
+from concurrent.futures import ThreadPoolExecutor
+
+TOKEN = "a token for this script alone"
+PORTS = [int(os.environ["PORT"]), int(os.environ["PORT"]) + 1]
+
+
+def send(method, path, body=None, port=None):
+    request = urllib.request.Request(
+        f"http://127.0.0.1:{port or random.choice(PORTS)}{path}",
+        method=method,
+        data=None if body is None else json.dumps(body, ensure_ascii=False, separators=",:").encode(),
+        headers={"authorization": f"Bearer {TOKEN}", "content-type": "application/json"},
+    )
+    try:
+        reply = urllib.request.urlopen(request, timeout=60)
+    except urllib.error.HTTPError as refusal:
+        reply = refusal
+    text = reply.read()
+    return reply.status, json.loads(text) if text.startswith(b"{") else None
+
+
+def call(method, path, body=None):
+    status, reply = send(method, path, body)
+    assert status < 300, (method, path, status, reply)
+    return reply
+
+
+def wait_until_up(port):
+    for _ in range(300):
+        try:
+            return send("GET", "/healthz", port=port)
+        except OSError:
+            time.sleep(0.1)
+    raise TimeoutError("the server didn't start")
+
+
+def add_contact(**fields):
+    return call("POST", "/contacts", {"source": "web_form", **fields})["id"]
+
+
+def race():
+    """Eight callers merge, mark and add to the same few contacts at once."""
+    ids = [add_contact(name="Pat Lee") for _ in range(24)]
+    marks, opt_outs, deals, notes = [], [], [], []
+
+    def act(seed):
+        rng = random.Random(seed)
+        a, b = rng.sample(ids, 2)
+        kind = rng.choice(["merge"] * 8 + ["mark"] * 4 + ["deal"] * 4 + ["note"] * 3 + ["opt out"])
+        if kind == "merge":
+            status, reply = send("POST", f"/contacts/{a}/merge", {"duplicate_ids": [b]})
+            assert status == 200 or reply.get("code") in ("already_merged", "marked_different"), reply
+        elif kind == "mark":
+            status, reply = send("PUT", f"/contacts/{a}/different-from/{b}")
+            assert status == 204 or reply.get("code") == "same_contact", reply
+            if status == 204:
+                marks.append((a, b))
+        elif kind == "deal":
+            deal = call("POST", f"/contacts/{a}/deals", {"title": "Pilot", "amount_cents": 1})
+            deals.append((a, deal["id"]))
+        elif kind == "note":
+            notes.append((a, call("POST", f"/contacts/{a}/notes", {"text": "Called"})["id"]))
+        else:
+            call("PUT", f"/contacts/{a}/opt-out")
+            opt_outs.append(a)
+
+    with ThreadPoolExecutor(8) as callers:
+        list(callers.map(act, range(200)))
+
+    pages = {id: call("GET", f"/contacts/{id}") for id in ids}
+    assert marks and any(page["merged"] for page in pages.values())
+    assert all(pages[a]["id"] != pages[b]["id"] for a, b in marks)
+    for id, page in pages.items():
+        group = {other for other in ids if pages[other]["id"] == page["id"]}
+        assert page["opted_out"] == any(contact in group for contact in opt_outs)
+        assert [deal["id"] for deal in page["deals"]] == sorted(d for c, d in deals if c in group)
+        listed = call("GET", f"/contacts/{id}/notes")["items"]
+        assert sorted(note["id"] for note in listed) == sorted(n for c, n in notes if c in group)
+
+
+def largest_texts():
+    # The second of these grows elevenfold when it's normalized.
+    for name in ["".join(chr(0x20000 + 97 * i) for i in range(300)), "\ufdfa" * 300]:
+        first, second = add_contact(name=name, title=name), add_contact(name=name)
+        assert call("GET", f"/contacts/{first}/duplicates")["items"][0]["other_id"] == second
+    assert len(call("POST", f"/contacts/{first}/notes", {"text": "n" * 65_500})["text"]) == 65_500
+    assert send("POST", f"/contacts/{first}/notes", {"text": "n" * 65_600})[0] == 413
+
+
+def sql(statements):
+    subprocess.run(["psql", "-qv", "ON_ERROR_STOP=1", os.environ["DATABASE_URL"]],
+                   input=statements, text=True, check=True)
+
+
+def largest_merge():
+    """Merges as many contacts as a request can name, each with a value and a deal."""
+    first, last = 10_000, 20_899
+    sql(f"""
+        insert into contact (id, opted_out) select n, n = {last} from generate_series({first}, {last}) n;
+        insert into field_value (contact_id, field, text, match_key, source, trust, collected_at, added_by)
+          select id, 'name', 'Al Diaz', 'al diaz', 'web_form', 'imported', now(), 1
+          from contact where id >= {first};
+        insert into deal (contact_id, title, amount_cents, stage, added_by, added_at)
+          select id, repeat('t', 300), 1, 'open', 1, now() from contact where id >= {first};
+        analyze;
+        """)
+    assert len(call("GET", "/duplicates")["items"]) == 100
+    page = call("POST", f"/contacts/{first}/merge", {"duplicate_ids": list(range(first + 1, last + 1))})
+    assert page["opted_out"] and len(page["deals"]) == last - first + 1
+    assert call("GET", f"/contacts/{last}/duplicates")["items"] == []
+    assert len(call("GET", "/contacts?search=diaz")["items"]) == 1
+
+
+servers = []
+try:
+    for port in PORTS:
+        settings = {**os.environ, "PORT": str(port), "ADMIN_TOKEN": TOKEN}
+        servers.append(subprocess.Popen([os.environ["PROGRAM"]], env=settings))
+    for port in PORTS:
+        wait_until_up(port)
+    for check in (race, largest_texts, largest_merge):
+        started = time.monotonic()
+        check()
+        print(f"{check.__name__}: {time.monotonic() - started:.1f} s")
+finally:
+    for server in servers:
+        server.terminate()
+    for server in servers:
+        server.wait()

@@ -1,6 +1,7 @@
 // Suggests likely duplicates: two people who share a normalized email, phone or name, and who
 // haven't been marked as different. Every value counts, even one that no longer shows on the page,
 // since an old address still says who someone is.
+import error
 import json { Json }
 import sql { Row }
 import server/db { Page, Tx }
@@ -24,7 +25,7 @@ data Pair is Json, Row { contact_id: Int, other_id: Int, matches: List<Field>, s
 
 // Has each pair both ways around. The lateral join lets a page stop once it's full, without working
 // out every pair in the book.
-fn pairs(member: Member) -> sql.Rows<Pair> {
+fn pairs(member: Member, compared: [Field]) -> sql.Rows<Pair> {
   (contacts, values) = (access.contacts(member), access.values(member))
   marks = differences.all_marks(member)
   """
@@ -37,7 +38,8 @@ fn pairs(member: Member) -> sql.Rows<Pair> {
         from (
           select distinct field, match_key
           from {contacts} c join {values} v on v.contact_id = c.id
-          where c.survivor_id = person.id and match_key is not null) own
+          where c.survivor_id = person.id and match_key is not null
+            and field = any({compared})) own
         join {values} theirs on theirs.field = own.field and theirs.match_key = own.match_key
         join {contacts} other on other.id = theirs.contact_id
         where other.survivor_id <> person.id) shared
@@ -50,14 +52,40 @@ fn pairs(member: Member) -> sql.Rows<Pair> {
     """
 }
 
-data Filter is http.Query { min_score: Int = 1 }
+// `?field=email&field=phone` compares only those. A filter on the score would be far slower, since
+// it would have to work out every pair who share a switchboard, only to drop them.
+data Filter is http.Query { field: List<Field> = [] }
 
-fn list_pairs(member: Member, filter: Filter, paging: Paging) -> Page<Pair> {
-  rows = pairs(member).where("contact_id < other_id and score >= {filter.min_score}")
-  db.page<Pair>(rows, "contact_id, other_id", paging.page())
+// This list does its own paging. The library's compares both ids at once, so Postgres would work
+// out all the earlier pairs again for each page.
+type PageSize = Int where 1 <= it <= 100
+data PairPaging is http.Query { after: Text = "", limit: PageSize = 100 }
+
+// Reads a page's `next`, which is its last pair's two ids.
+fn last_pair(cursor: Str) -> (Int, Int)? {
+  if cursor.is_empty() { return (0, 0) }
+  (first, second) = cursor.cut('.')
+  (try first.to_int(), try (try second).to_int())
+}
+
+fn list_pairs(member: Member, filter: Filter, paging: PairPaging) -> Page<Pair> {
+  compared = if filter.field.is_empty() { Field.all[..] } else { filter.field[..] }
+  (first, second) = error.check_field("after", last_pair(paging.after), "isn't a page's `next`")
+  var items = db.all<Pair>("""
+    select * from {pairs(member, compared)} pair
+    where contact_id < other_id
+      and contact_id >= {first} and (contact_id, other_id) > ({first}, {second})
+    order by contact_id, other_id limit {paging.limit + 1}
+    """)
+  if items.size <= paging.limit { return Page { items, next: none } }
+
+  items.truncate(paging.limit)
+  last = items[paging.limit - 1]
+  next = "{last.contact_id}.{last.other_id}"
+  Page { items, next }
 }
 
 fn list_for_contact(member: Member, edit tx: Tx, id: Id<Contacts>, paging: Paging) -> Page<Pair> {
-  rows = pairs(member).where("contact_id = {people.find(edit tx, member, id)}")
+  rows = pairs(member, Field.all).where("contact_id = {people.find(edit tx, member, id)}")
   tx.page<Pair>(rows, "score desc, other_id desc", paging.page())
 }

@@ -37,7 +37,8 @@ test "people are suggested by a normalized phone, email or name, and the likelie
     expect suggested("/contacts/1/duplicates") == [by_both, by_phone, by_name]
     expect suggested("/contacts/3/duplicates") == ["3 1 phone 2"]
     expect suggested("/duplicates") == [by_name, by_phone, by_both, "2 4 name 1"]
-    expect suggested("/duplicates", "min_score=2") == [by_phone, by_both]
+    expect suggested("/duplicates", "field=email&field=phone") == [by_phone, "1 4 email 4"]
+    expect admin().get("/duplicates?after=1").status() == 400
     expect admin().get("/contacts/9/duplicates").status() == 404
   })
 }

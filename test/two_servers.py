@@ -113,7 +113,11 @@ def largest_merge():
           select id, repeat('t', 300), 1, 'open', 1, now() from contact where id >= {first};
         analyze;
         """)
+    # They make 59 million pairs, so none of these lists may work out more than it shows.
     assert len(call("GET", "/duplicates")["items"]) == 100
+    assert len(call("GET", f"/duplicates?after={last - 500}.0")["items"]) == 100
+    assert call("GET", "/duplicates?field=email")["items"] == []
+
     page = call("POST", f"/contacts/{first}/merge", {"duplicate_ids": list(range(first + 1, last + 1))})
     assert page["opted_out"] and len(page["deals"]) == last - first + 1
     assert call("GET", f"/contacts/{last}/duplicates")["items"] == []

@@ -14,3 +14,21 @@
 4. A confirmed value is never replaced by an imported one. Between equals, the newer one wins.
 5. A contact's page shows every related deal, and the true source of each surviving field.
 6. Only a manager merges, and nobody outside the team sees or changes the book.
+
+## Other rules
+- Values are weighed in the same way without a merge, so a later import doesn't replace a confirmed value. To correct one, add another confirmed value, or remove the wrong one.
+- If two values tie on trust and time, the one that was entered last wins.
+- `collected_at` is the time of the request unless it's sent. One in the future, or before 1970, is refused.
+- A merged contact's id leads to its survivor on every route but a merge. That refuses it, since the manager may not have seen who it now stands for.
+- The `contact_id` of a value, a deal or a note is the contact that it was added to, and a merge doesn't change it. A deal's `survivor_id` is whose it is now.
+- A merge is done whole or not at all. It doesn't need to have been suggested.
+- Anyone on the team can mark two people as different, unless they're already merged.
+- Suggestions and searches use all of a person's values, including those that lost. People who are marked as different aren't suggested. A search doesn't look at a contact's company.
+- A suggestion's score adds 4 for a shared email, 2 for a phone and 1 for a name.
+- Names match whatever their case, accents, punctuation, honorifics, middle initials and word order. Nicknames and typos don't match.
+- Emails match whatever their case and "+tag", and at Gmail whatever their dots.
+- Phones match in international form, and their extensions have to match too. A number keeps the country that it was read in when it was entered.
+- An email that isn't an address is refused, and so is a phone with words in it, or with under 5 or over 18 digits.
+- A name, a title, an email or a phone has up to 300 characters, and a request up to 64 KiB.
+- A deal has one contact, and its amount is in cents of the team's one currency, up to 15 digits.
+- Contacts, companies, deals and notes can't be deleted, and notes and companies can't be edited. Companies aren't merged, and two may have one name.

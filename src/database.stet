@@ -127,5 +127,31 @@ pub Migrations is db.Schema {
       "index_match_keys",
       "create index value_by_key on field_value (field, match_key) where match_key is not null",
     ),
+    // A merged contact stays merged, and only moves when its survivor does. With the rules after
+    // it, that keeps every opt-out, deal and note with its person.
+    db_rules.on_update(
+      "merge_is_final",
+      "contact",
+      """
+        new.id = old.id and (old.merged_into is null
+          or (select c.merged_into from contact c where c.id = old.id)
+            = (select s.survivor_id from contact s where s.id = old.merged_into))
+        """,
+    ),
+    db_rules.on_delete("contact_is_kept", "contact", "false"),
+    db_rules.on_update("deal_stays", "deal", "new.contact_id = old.contact_id"),
+    db_rules.on_update("note_is_final", "note", "false"),
+    // merge_keeps_opt_out looks at one statement, and this at the whole transaction.
+    db_rules.on_update(
+      "opt_out_outlasts_merge",
+      "contact",
+      """
+        not old.opted_out or exists (
+          select 1 from contact c
+          where c.id = old.id and (c.opted_out or c.survivor_id = old.survivor_id))
+        """,
+    ),
+    db_rules.on_update("company_is_final", "company", "false"),
+    db_rules.on_delete("company_is_kept", "company", "false"),
   ]
 }

@@ -8,17 +8,22 @@ import ./team { add_contact, admin, with_server }
 with scenarios
 with Keys, keys.KeyChecks = team.server_keys()
 
-// Returns the failure's details, or none if the statement is committed.
-fn refusal(statement: sql.Statement) -> Text? {
+// Returns the failure's details, or none if the statements are committed.
+fn refusal(statement: sql.Statement, then: sql.Statement? = none) -> Text? {
   with db.Pool = db.new_pool(), db.Db = test_db.of_scene() {
-    db.transaction(tx => tx.execute(statement)) catch e { return "{e.detail()}" }
+    db.transaction(tx => {
+      tx.execute(statement)
+      if then is some(second) { tx.execute(second) }
+    }) catch e {
+      return "{e.detail()}"
+    }
   }
 
   none
 }
 
-fn is_refused_by(rule: Str, statement: sql.Statement) -> Bool {
-  refusal(statement) is some(why) and why.contains(rule)
+fn is_refused_by(rule: Str, statement: sql.Statement, then: sql.Statement? = none) -> Bool {
+  refusal(statement, then) is some(why) and why.contains(rule)
 }
 
 test "the database itself refuses a write that breaks a rule" {
@@ -42,5 +47,73 @@ test "the database itself refuses a write that breaks a rule" {
     expect is_refused_by("deal_is_kept", "delete from deal")
     expect is_refused_by("note_is_kept", "delete from note")
     expect is_refused_by("value_is_final", "update field_value set source = 'phone_call'")
+  })
+}
+
+// Contact 2 has opted out, has a deal and a note, and is merged into 1. The others stand alone.
+fn with_merged_pair(scene: fn()) {
+  with_server(() => {
+    for id in 1..=4 {
+      _ = add_contact(admin(), "\"name\":\"Pat\",\"opted_out\":{id == 2}")
+    }
+
+    _ = team.add_deal(admin(), 2, "Pilot")
+    _ = team.add_note(admin(), 2, "Call back")
+    expect team.merge(admin(), 1, [2]).status() == 200
+    scene()
+  })
+}
+
+test "no write takes a merged contact, a deal or a note away from its survivor" {
+  with_merged_pair(() => {
+    expect is_refused_by("merge_is_final", "update contact set merged_into = 3 where id = 2")
+    expect is_refused_by("merge_is_final", "update contact set merged_into = null where id = 2")
+    expect is_refused_by("merge_is_final", "update contact set merged_into = id + 2 where id <= 2")
+    expect is_refused_by(
+      "merge_is_final",
+      "update contact set merged_into = nullif(2, id) where id <= 2",
+    )
+    expect is_refused_by("deal_stays", "update deal set contact_id = 3")
+    expect is_refused_by("note_is_final", "update note set contact_id = 3")
+
+    // The whole person can still be merged into someone else.
+    page = team.merge(admin(), 3, [1])
+    expect page.json_at("opted_out") == "true" and page.int_at("deals.size") == 1
+    expect admin().get("/contacts/3/notes").int_at("items.size") == 1
+  })
+}
+
+test "one transaction may merge the same person twice" {
+  with_merged_pair(() => {
+    first: sql.Statement = "update contact set merged_into = 3 where survivor_id = 1"
+    expect refusal(first, then: "update contact set merged_into = 4 where survivor_id = 3") is none
+    expect admin().get("/contacts/2").int_at("id") == 4
+  })
+}
+
+test "a contact that has nothing left but its opt-out can't be deleted" {
+  with_merged_pair(() => {
+    _ = admin().put("/contacts/3/opt-out", "")
+    _ = team.merge(admin(), 4, [3])
+    expect admin().delete("/contacts/4/values/3").status() == 204
+    expect is_refused_by("contact_is_kept", "delete from contact where id = 3")
+    expect is_refused_by("merge_is_final", "update contact set id = 9 where id = 3")
+  })
+}
+
+test "a merge can't drop a duplicate's opt-out in a second statement" {
+  with_merged_pair(() => {
+    merge: sql.Statement = "update contact set merged_into = 3 where survivor_id = 1"
+    opt_in: sql.Statement = "update contact set opted_out = false where id = 2"
+    expect is_refused_by("opt_out_outlasts_merge", merge, then: opt_in)
+    expect is_refused_by("opt_out_outlasts_merge", opt_in, then: merge)
+  })
+}
+
+test "a company can't be renamed or deleted" {
+  with_server(() => {
+    _ = admin().post("/companies", `{"name":"Acme"}`)
+    expect is_refused_by("company_is_final", "update company set name = 'Other'")
+    expect is_refused_by("company_is_kept", "delete from company")
   })
 }

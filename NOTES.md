@@ -29,6 +29,7 @@
 - Emails match whatever their case and "+tag", and at Gmail whatever their dots.
 - Phones match in international form, and their extensions have to match too. A number keeps the country that it was read in when it was entered.
 - An email that isn't an address is refused, and so is a phone with words in it, or with under 5 or over 18 digits.
+- A name in a query string that the route doesn't read is refused with 400, as one in a body is.
 - A name, a title, an email or a phone has up to 300 characters, and a request up to 64 KiB.
 - A deal has one contact, and its amount is in cents of the team's one currency, up to 15 digits.
 - Contacts, companies, deals and notes can't be deleted, and notes and companies can't be edited. Companies aren't merged, and two may have one name.

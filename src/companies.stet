@@ -29,7 +29,7 @@ fn add_company(member: Member, edit tx: Tx, new: NewCompany) -> Created<Company>
   )
 }
 
-data Filter is http.Query { search: Line? = none }
+pub data Filter is http.Query { search: Line? = none }
 
 fn list_companies(member: Member, filter: Filter, paging: Paging) -> Page<Company> {
   var rows = access.companies(member)

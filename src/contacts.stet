@@ -67,10 +67,10 @@ pub fn page_for_manager(manager: Manager, edit tx: Tx, id: Id<Contacts>) -> Cont
 
 // ## The list
 
-data Filter { search: Line?, opted_out: Bool? }
+pub data Filter { search: Line?, opted_out: Bool? }
 
 // A blank `opted_out` is refused, or it would put those who opted out on a mailing list.
-Filter is http.Query { null_is_none = false }
+pub Filter is http.Query { null_is_none = false }
 
 data Listed is sql.Row { id: Int }
 

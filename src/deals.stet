@@ -70,7 +70,7 @@ fn add_deal(member: Member, edit tx: Tx, id: Id<Contacts>, terms: Terms) -> Crea
   Created(show_deal(member, edit tx, added))
 }
 
-data Filter is http.Query { stage: Stage?, company_id: Int? }
+pub data Filter is http.Query { stage: Stage?, company_id: Int? }
 
 fn list_deals(member: Member, filter: Filter, paging: Paging) -> Page<Deal> {
   var rows = all_deals(member)

@@ -21,6 +21,7 @@ import ./mailing
 import ./match_keys
 import ./merges
 import ./notes
+import ./query_names
 import ./suggestions
 
 fn add_routes(edit router: http.Router<Text>) {
@@ -68,6 +69,7 @@ pub fn main() {
         request => access.sign_in(request, admin_token),
         http.json_errors,
         add_routes,
+        order: query_names.KnownNamesOnly {},
       )
     }
   })

@@ -54,12 +54,12 @@ fn pairs(member: Member, compared: [Field]) -> sql.Rows<Pair> {
 
 // `?field=email&field=phone` compares only those. A filter on the score would be far slower, since
 // it would have to work out every pair who share a switchboard, only to drop them.
-data Filter is http.Query { field: List<Field> = [] }
+pub data Filter is http.Query { field: List<Field> = [] }
 
 // This list does its own paging. The library's compares both ids at once, so Postgres would work
 // out all the earlier pairs again for each page.
 type PageSize = Int where 1 <= it <= 100
-data PairPaging is http.Query { after: Text = "", limit: PageSize = 100 }
+pub data PairPaging is http.Query { after: Text = "", limit: PageSize = 100 }
 
 // Reads a page's `next`, which is its last pair's two ids.
 fn last_pair(cursor: Str) -> (Int, Int)? {

@@ -27,7 +27,7 @@
 - A suggestion's score adds 4 for a shared email, 2 for a phone and 1 for a name.
 - Names match whatever their case, accents, punctuation, honorifics, middle initials and word order. Nicknames and typos don't match.
 - Emails match whatever their case and "+tag", and at Gmail whatever their dots.
-- Phones match in international form, and their extensions have to match too. A number keeps the country that it was read in when it was entered.
+- Phones match in international form, and their extensions have to match too. A zero after the country code is ignored, even in Italy. The only dialing prefixes that are known are 0 and 00, and in North America 1 and 011. A number keeps the country that it was read in when it was entered.
 - An email that isn't an address is refused, and so is a phone with words in it, or with under 5 or over 18 digits.
 - A name in a query string that the route doesn't read is refused with 400, as one in a body is.
 - A name, a title, an email or a phone has up to 300 characters, and a request up to 64 KiB.

@@ -153,5 +153,18 @@ pub Migrations is db.Schema {
     ),
     db_rules.on_update("company_is_final", "company", "false"),
     db_rules.on_delete("company_is_kept", "company", "false"),
+    // Brings the stored keys up to date with match_keys.
+    db_rules.drop("value_is_final"),
+    db.step(
+      "rekey_trunk_zeros",
+      """
+        update field_value set match_key = regexp_replace(match_key, '(?x) ^([+](
+            [17] | 2[07] | 3[0-469] | 4[013-9] | 5[1-8] | 6[0-6] | 8[1246] | 9[0-58]
+            | (0[0-9] | 2[1-689] | 3[578] | 42 | 5[09] | 6[7-9] | 8[035789] | 9[679]) [0-9]
+          )) 0+', '\\1')
+        where field = 'phone' and match_key ~ '^[+][0-9][0-9]?[0-9]?0'
+        """,
+    ),
+    db_rules.on_update("value_is_final_again", "field_value", "false"),
   ]
 }

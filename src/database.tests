@@ -3,6 +3,8 @@ import keys
 import sql
 import server/scenarios
 import server/test_db
+import ./main
+import ./match_keys
 import ./team { add_contact, admin, with_server }
 
 with scenarios
@@ -115,5 +117,37 @@ test "a company can't be renamed or deleted" {
     _ = admin().post("/companies", `{"name":"Acme"}`)
     expect is_refused_by("company_is_final", "update company set name = 'Other'")
     expect is_refused_by("company_is_kept", "delete from company")
+  })
+}
+
+// ## Migrations
+
+// Starts the server on a database as the first release left it.
+fn with_old_rows(inserts: [Sql], scene: fn()) {
+  test_db.run(main.main, Migrations.steps[..first_release_steps], inserts: inserts, scene)
+}
+
+const first_release_steps = 19
+
+test "a phone that was stored with a zero after its country code gets today's key" {
+  // Each start that a number can have, with a zero in each place after it.
+  old_phones: Sql = """
+    insert into contact default values;
+    insert into field_value
+      (contact_id, field, text, match_key, source, trust, collected_at, added_by)
+    select 1, 'phone', phone, phone, 'other', 'imported', now(), 1 from (
+      select '+' || lpad(n::text, 3, '0') || ending as phone
+      from generate_series(0, 999) n, unnest(array['02079460', '2079460x10']) ending) phones
+    """
+  with_old_rows([old_phones], () => {
+    rows = test_db.rows("select text, match_key from field_value order by id")
+    expect rows.size == 2_000
+    for row in rows {
+      expect row[1] == match_keys.of_phone(row[0] else "", home: 1)
+    }
+
+    new = add_contact(admin(), `"phone":"+44 207 9460 x10"`)
+    expect admin().get("/contacts/{new}/duplicates").int_at("items.size") == 1
+    expect is_refused_by("value_is_final", "update field_value set match_key = null")
   })
 }

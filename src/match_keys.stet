@@ -1,5 +1,7 @@
 // Normal forms of names, emails and phones. Two values with the same key probably belong to one
 // person. A key is only used to suggest duplicates, and the book shows each value as it was typed.
+//
+// Keys are stored. A change to one needs a migration, or old values stop matching new ones.
 import text_search
 import unicode
 import server/account
@@ -72,14 +74,38 @@ fn international(number: Str, home: CountryCode) -> Text? {
   if not (5 <= digits.size <= 18) { return none }
 
   has_plus = number.bytes.first_where(byte => byte == '+' or byte.is_digit()) == '+'
-  exit_code = if home == 1 and digits.starts_with("011") { "011" } else { "00" }
-  with_country = if has_plus { some(digits[..]) } else { digits.strip_prefix(exit_code) }
-  national = match with_country {
-    some(full) => full.strip_prefix("{home}") else return full
-    none => if home == 1 and digits.size == 11 { digits.trim_prefix("1") } else { digits[..] }
-  }
+  without_trunk_zero(if has_plus { digits } else { as_dialed_from(home, digits) })
+}
 
-  "{home}{national.trim_prefix("0")}"
+// Where the team is makes no difference to a number that gives its own country.
+pub proof fn home_is_ignored(number: Str, home: CountryCode, elsewhere: CountryCode) {
+  require number.get(0) == '+'
+  claim international(number, home) == international(number, elsewhere)
+}
+
+// Returns the digits that would follow a "+".
+fn as_dialed_from(home: CountryCode, digits: Str) -> Text {
+  exit_code = if home == 1 and digits.starts_with("011") { "011" } else { "00" }
+  if digits.strip_prefix(exit_code) is some(abroad) { return abroad }
+  if home == 1 and digits.size == 11 and digits.starts_with("1") { return digits }
+  "{home}{digits}"
+}
+
+// People often leave that zero after the country code, as in "+44 020 …". In a few countries, such
+// as Italy, it's part of the number, but a key is never dialed.
+fn without_trunk_zero(digits: Str) -> Text {
+  country = digits.first_bytes(country_code_size(digits))
+  "{country}{digits[digits.bytes.skip(country.size, "0")..]}"
+}
+
+// No country's code begins with another's, so its first two digits say how long it is.
+fn country_code_size(digits: Str) -> Size {
+  match digits.first_bytes(2).to_int() else 0 {
+    10..=19 | 70..=79 => 1
+    20 | 27 | 30..=34 | 36 | 39..=41 | 43..=49 | 51..=58 | 60..=66 => 2
+    81 | 82 | 84 | 86 | 90..=95 | 98 => 2
+    else => 3
+  }
 }
 
 // Drops spaces and punctuation. Returns none if there's a letter.

@@ -53,6 +53,67 @@ test "one British number is known from at home and abroad" {
   expect of_phone(each("+44 (0)20 7946 0958", "0044 20 7946 0958"), each(1, 44)) == "+442079460958"
 }
 
+test "a zero after the country code is ignored, wherever the team is" {
+  phone = each("+44 020 7946 0111", "0044 020 7946 0111", "+44 20 7946 0111")
+  expect of_phone(phone, home: each(1, 33, 44, 353)) == "+442079460111"
+}
+
+// Real codes of each length. Some end in a zero, and some begin as others do.
+const countries: List<CountryCode> = [
+  1, 7, 20, 27, 30, 31, 32, 33, 34, 36, 39, 40, 41, 43, 44, 45, 46, 47, 48, 49, 51, 52, 53, 54, 55,
+  56, 57, 58, 60, 61, 62, 63, 64, 65, 66, 81, 82, 84, 86, 90, 91, 92, 93, 94, 95, 98, 212, 220, 234,
+  240, 254, 260, 290, 350, 353, 370, 380, 420, 500, 506, 590, 670, 680, 690, 800, 852, 870, 880,
+  960, 971, 998,
+]
+
+type Subscriber = Int where 2_000_000 <= it <= 9_999_999_999
+type Separator = nothing | space | dash | dot | no_break_space
+
+fn in_groups(number: Subscriber, separator: Separator) -> Text {
+  between = ["", " ", "-", ".", "\u{a0}"][Int(separator)]
+  digits = "{number}"
+  "{digits[..3]}{between}{digits[3..6]}{between}{digits[6..]}"
+}
+
+// The key is given exactly, so two different numbers can't share one.
+test "a number in any country has one key, however it's typed" (
+  number: Subscriber,
+  separator: Separator,
+  home: CountryCode,
+  extension: u16?,
+) {
+  ending = if extension is some(n) { "x{n}" } else { "" }
+  typed = "{in_groups(number, separator)} {ending}"
+  for country in countries {
+    key = "+{country}{number}{ending}"
+    for start in [
+      "+{country} ",
+      "+{country} 0",
+      "+{country} (0)",
+      "(+{country})",
+      "00{country}-0",
+    ] {
+      expect of_phone("{start}{typed}", home) == key
+    }
+
+    expect of_phone("011 {country} 0{typed}", home: 1) == key
+    expect of_phone(typed, home: country) == key and of_phone("0{typed}", home: country) == key
+  }
+}
+
+test "a zero further into a number is kept" {
+  for country in countries {
+    for number in [20_000_000, 22_000_000, 22_200_000] {
+      expect of_phone("+{country} {number}", home: 1) == "+{country}{number}"
+    }
+  }
+}
+
+test "a phone has 5 to 18 digits" {
+  size = each(1..=20)
+  expect (of_phone("2".repeat(size), home: 1) is not none) == (5 <= size <= 18)
+}
+
 test "an extension tells colleagues apart" {
   phone = each("415 555 0100 x12", "415 555 0100, Ext. 12", "4155550100#12")
   expect of_phone(phone, home: 1) == "+14155550100x12"

@@ -25,7 +25,7 @@
 - Anyone on the team can mark two people as different, unless they're already merged.
 - Suggestions and searches use all of a person's values, including those that lost. People who are marked as different aren't suggested. A search doesn't look at a contact's company.
 - A suggestion's score adds 4 for a shared email, 2 for a phone and 1 for a name.
-- Names match whatever their case, accents, punctuation, honorifics, middle initials and word order. Nicknames and typos don't match.
+- Names match whatever their case, accents, punctuation, honorifics, middle initials and word order. An apostrophe joins its two sides and other punctuation parts them, so "O'Brien" matches "OBrien" and not "O Brien". Nicknames and typos don't match.
 - Emails match whatever their case and "+tag", and at Gmail whatever their dots.
 - Phones match in international form, and their extensions have to match too. A zero after the country code is ignored, even in Italy. The only dialing prefixes that are known are 0 and 00, and in North America 1 and 011. A number keeps the country that it was read in when it was entered.
 - An email that isn't an address is refused, and so is a phone with words in it, or with under 5 or over 18 digits.

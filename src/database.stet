@@ -165,6 +165,15 @@ pub Migrations is db.Schema {
         where field = 'phone' and match_key ~ '^[+][0-9][0-9]?[0-9]?0'
         """,
     ),
+    db.step(
+      "rekey_initials",
+      """
+        update field_value set match_key = shorter.key from (
+          select id, trim(regexp_replace(' ' || match_key, ' [a-z\\u00c0-\\u06ff](?= |$)', '', 'g')) as key
+          from field_value where field = 'name') shorter
+        where shorter.id = field_value.id and shorter.key <> match_key and shorter.key like '% %'
+        """,
+    ),
     db_rules.on_update("value_is_final_again", "field_value", "false"),
   ]
 }

@@ -151,3 +151,18 @@ test "a phone that was stored with a zero after its country code gets today's ke
     expect is_refused_by("value_is_final", "update field_value set match_key = null")
   })
 }
+
+test "a name that was stored with a middle initial in another alphabet gets today's key" {
+  old_names: Sql = """
+    insert into contact default values;
+    insert into field_value
+      (contact_id, field, text, match_key, source, trust, collected_at, added_by)
+    select 1, 'name', name, name, 'other', 'imported', now(), 1
+    from unnest(array['а б иван петров я', 'иван п петров', 'п петров', 'j smith', '김 민 수']) name
+    """
+  with_old_rows([old_names], () => {
+    keys = test_db.rows("select match_key from field_value order by id").map(row => row[0] else "")
+    expect keys == ["иван петров", "иван петров", "п петров", "j smith", "김 민 수"]
+    expect keys.all(key => match_keys.of_name(key) == key)
+  })
+}

@@ -25,11 +25,15 @@ pub fn of_name(name: Str) -> Text? {
   words.sorted().join(" ").first_bytes(max_key_bytes)
 }
 
-fn is_initial(word: Str) -> Bool { word.size == 1 and word[0].is_letter() }
+// One letter of an alphabet, from Latin to Arabic. One Chinese or Korean character is a whole name.
+fn is_initial(word: Str) -> Bool {
+  word.char_list() is [letter] and unicode.is_letter(letter) and Int(letter) < 0x700
+}
 
 fn words_of(name: Str) -> List<Text> {
   var plain = ""
-  for c in text_search.fold(unicode.nfkc(name)).chars {
+  lower = unicode.lower(unicode.nfkc(name))  // `fold` leaves the capitals of rarer scripts.
+  for c in text_search.fold(lower).chars {
     if c is '\'' | '’' | 'ʼ' or unicode.is_default_ignorable(c) { continue }
     plain.push_char(if unicode.is_punctuation_or_symbol(c) { ' ' } else { c })
   }

@@ -19,8 +19,68 @@ test "different names stay different" {
     ("Al Diaz Jr.", "Al Diaz Sr."),
     ("王 小明", "李 小明"),
     ("Иван Петров", "Иван Попов"),
+    ("И. Петров", "П. Петров"),
+    ("김 민수 영희", "이 민수 영희"),
   )
   expect of_name(a) is some(key) and of_name(b) is some(other) and key != other
+}
+
+test "a middle initial is ignored in any alphabet" {
+  (full, short) = each(
+    ("Иван П. Петров", "Иван Петров"),
+    ("Γιάννης Κ. Παππάς", "ΓΙΑΝΝΗΣ ΠΑΠΠΑΣ"),
+    ("Anna Þ. Björk", "Anna Bjork"),
+    ("דוד א. כהן", "דוד כהן"),
+  )
+  expect of_name(full) is some(key) and of_name(short) == key
+}
+
+// Each letter's key, and then other ways to type it.
+const letters: List<List<Text>> = [
+  ["a", "A", "á", "A\u{308}", "ａ"],
+  ["e", "E", "È", "e\u{301}", "\u{200b}e"],
+  ["o", "O", "ø", "'O", "’o"],
+  ["n", "N", "ñ", "Ń", "\u{ad}n"],
+  ["и", "И", "и\u{301}", "И\u{301}", "'и"],
+  ["σ", "Σ", "ς", "ʼσ", "𝛔"],
+]
+
+type Choice = Int where 0 <= it < 5
+data Letter { index: LetterIndex, spelling: Choice }
+type LetterIndex = Int where 0 <= it < 6
+type Letters = List<Letter> where 2 <= it.size <= 8
+data Word { letters: Letters, gap: Choice, initial: Letter? }
+type Words = List<Word> where 2 <= it.size <= 4
+
+fn Letter.key(self) -> Text { letters[@index][0] }
+fn Letter.typed(self) -> Text { letters[@index][@spelling] }
+
+// The key is given exactly, so two different names can't share one.
+test "a drawn name has one key, however it's typed" (words: Words, honorific: Choice) {
+  var typed: Text = ["", "Dr. ", "MRS ", "prof.", " Mx\t"][honorific]
+  for word in words {
+    typed.add(word.letters.map(letter => letter.typed()).join(""))
+    typed.add([" ", ", ", "-", "\u{a0}", " / "][word.gap])
+    if word.initial is some(letter) { typed.add("{letter.typed()}. ") }
+  }
+
+  keys = words.map(word => word.letters.map(letter => letter.key()).join(""))
+  expect of_name(typed) == keys.sorted().join(" ")
+}
+
+test "any name keeps its key in another case or order, or with an honorific" (a: Text, b: Text) {
+  key = of_name("{a} {b}")
+  expect of_name("{b}, {a}") == key and of_name("Dr. {a} {b} ") == key
+  expect of_name(unicode.lower("{a} {b}")) == key
+}
+
+test "every capital matches its small letter, even a Coptic or a Cherokee one" {
+  expect of_name("Ϩ") == of_name("ϩ")
+  for code in 0..0x1_F000 {
+    if Char.of(u32(code)) is some(c) and unicode.is_upper(c) {
+      expect of_name("{c}an") == of_name("{unicode.lower_char(c)}an")
+    }
+  }
 }
 
 test "a name with no words has no key" { expect of_name(each("?", "-- --", "Mr.")) is none }
@@ -29,6 +89,31 @@ test "one address is known however it's typed" {
   expect of_email(each("Ann.Lee@Acme.com", " ann.lee+expo@acme.com\n")) == "ann.lee@acme.com"
   expect of_email(each("Ann.Lee@gmail.com", "annlee+a+b@googlemail.com")) == "annlee@gmail.com"
   expect of_email("+a@acme.com") != of_email("+b@acme.com")
+}
+
+type Part = ann | lee | j2 | o_neil
+type Parts = List<Part> where 1 <= it.size <= 4
+
+test "a drawn address has one key, and only Gmail's loses its dots" (
+  parts: Parts,
+  tags: Parts?,
+  is_upper: Bool,
+  is_padded: Bool,
+) {
+  names = parts.map(part => copy part.name)
+  tag = if tags is some(list) { list.map(part => "+{part.name}").join(".") } else { "" }
+  for (domain, key) in [
+    ("acme.com", "{names.join(".")}@acme.com"),
+    ("notgmail.com", "{names.join(".")}@notgmail.com"),
+    ("gmail.com.au", "{names.join(".")}@gmail.com.au"),
+    ("gmail.com", "{names.join("")}@gmail.com"),
+    ("googlemail.com", "{names.join("")}@gmail.com"),
+  ] {
+    var typed = "{names.join(".")}{tag}@{domain}"
+    if is_upper { typed = typed.upper_ascii() }
+    if is_padded { typed = "\u{a0} {typed}\n" }
+    expect of_email(typed) == key
+  }
 }
 
 test "what isn't an address has no key" {
@@ -97,7 +182,9 @@ test "a number in any country has one key, however it's typed" (
     }
 
     expect of_phone("011 {country} 0{typed}", home: 1) == key
-    expect of_phone(typed, home: country) == key and of_phone("0{typed}", home: country) == key
+    expect of_phone(typed, home: country) == key
+    is_call_abroad = country == 1 and typed.starts_with("11")  // With a zero, it begins with 011.
+    if not is_call_abroad { expect of_phone("0{typed}", home: country) == key }
   }
 }
 

@@ -75,6 +75,11 @@ pub Filter is http.Query { null_is_none = false }
 data Listed is sql.Row { id: Int }
 
 fn list_contacts(member: Member, edit tx: Tx, filter: Filter, paging: Paging) -> Page<Card> {
+  // Nobody whose page says that they've opted out is ever on the mailing list.
+  claim if succeeds and filter.opted_out is some(is_wanted) {
+    every card in result.items { card.opted_out == is_wanted }
+  }
+
   contacts = access.contacts(member)
   var rows = contacts.where("merged_into is null")
   if filter.search is some(part) {
@@ -93,7 +98,14 @@ fn list_contacts(member: Member, edit tx: Tx, filter: Filter, paging: Paging) ->
   }
 
   found = tx.page<Listed>(rows, "id", paging.page())
-  Page { items: people.cards_of(edit tx, member, found.items.map(row => row.id)), next: found.next }
+  items = people.cards_of(edit tx, member, found.items.map(row => row.id))
+
+  // The query has to work out opt-outs for itself, in order to page. The cards have the last word.
+  if filter.opted_out is some(is_wanted) and items.any(card => card.opted_out != is_wanted) {
+    panic("the list and a page disagree about who has opted out")
+  }
+
+  Page { items, next: found.next }
 }
 
 // ## Values

@@ -1,3 +1,4 @@
+import json
 import keys
 import tasks
 import server/scenarios
@@ -56,5 +57,36 @@ test "a misspelled opt-out is refused" {
   with_server(() => {
     expect admin().post("/contacts", `{"source":"other","name":"Pat","opt_out":true}`).status()
       == 400
+  })
+}
+
+// Reads one person at a time, so that it tests the paging too.
+fn listed(query: Str) -> List<Int> {
+  var ids = List<Int>(), after = ""
+  loop {
+    page = admin().get("/contacts?{query}&limit=1&after={after}")
+    if page.int_at("items.size") > 0 { ids.push(page.int_at("items.0.id")) }
+    after = json.parse(page.body).at("next").opt_text() else return ids
+  }
+}
+
+test "the mailing list leaves out a person whichever of their contacts opted out" {
+  with_server(() => {
+    who = each(2..=4)
+    for id in 1..=6 {
+      _ = add_contact(admin(), "\"name\":\"Pat {id}\",\"opted_out\":{id == who}")
+    }
+
+    _ = team.merge(admin(), 3, [2])
+    _ = team.merge(admin(), 4, [3])
+    _ = team.merge(admin(), 6, [5])
+    expect listed("opted_out=false") == [1, 6] and listed("opted_out=true") == [4]
+
+    // A search may match a contact of theirs that never opted out.
+    for id in 2..=4 { expect listed("opted_out=false&search=Pat+{id}").is_empty() }
+    expect listed("opted_out=false&search=Pat+5") == [6]
+
+    _ = admin().delete("/contacts/{who}/opt-out")
+    expect listed("opted_out=false") == [1, 4, 6] and listed("opted_out=true").is_empty()
   })
 }

@@ -28,6 +28,9 @@ pub fn Card.of(id: Int, records: [Record], known: [Value]) -> Card {
   claim result.title == values.surviving(known, :title)
   claim result.company == values.surviving(known, :company)
 
+  // It's the survivor's, and lists everyone who was merged into them.
+  claim result.id == id and result.merged == records.filter(record => record.id != id)
+
   // One opt-out is enough, and nobody is opted out who didn't ask.
   claim result.opted_out == any record in records { record.opted_out }
 
@@ -41,4 +44,53 @@ pub fn Card.of(id: Int, records: [Record], known: [Value]) -> Card {
     opted_out: records.any(record => record.opted_out),
     merged: records.filter(record => record.id != id),
   }
+}
+
+pub data PersonsRecord is Row { survivor_id: Int, record: Record }
+pub data PersonsValue is Row { survivor_id: Int, value: Value }
+
+// Returns a card for each of these survivors, in the same order. Their rows may come in any order.
+pub fn of_persons(persons: [Int], records: [PersonsRecord], known: [PersonsValue]) -> List<Card> {
+  // Each card is made from all of that person's rows, and from nobody else's.
+  claim result.size == persons.size
+  claim every at, id in persons {
+    result[at] == Card.of(id, records_for(id, records), values_for(id, known))
+  }
+
+  // Nobody who asked for no mail is shown as wanting it, whichever of their contacts asked.
+  claim every card in result {
+    every row in records {
+      if row.survivor_id == card.id and row.record.opted_out { card.opted_out }
+    }
+  }
+
+  var records_by_person = Map<Int, List<Record>>(), values_by_person = Map<Int, List<Value>>()
+  for at, row in records {
+    invariant every id: Int {
+      (records_by_person.get(id) else []) == records_for(id, records[..at])
+    }
+
+    records_by_person.get_or_insert(row.survivor_id, []).push(row.record)
+  }
+
+  for at, row in known {
+    invariant every id: Int {
+      (values_by_person.get(id) else []) == values_for(id, known[..at])
+    }
+
+    values_by_person.get_or_insert(row.survivor_id, []).push(row.value)
+  }
+
+  persons.map(id => {
+    own = records_by_person.get(id) else panic("a survivor is one of its own records")
+    Card.of(id, own, values_by_person.get(id) else [])  // Reps may have removed every value.
+  })
+}
+
+spec fn records_for(person: Int, rows: [PersonsRecord]) -> [Record] {
+  rows.filter(row => row.survivor_id == person).map(row => row.record)
+}
+
+spec fn values_for(person: Int, rows: [PersonsValue]) -> [Value] {
+  rows.filter(row => row.survivor_id == person).map(row => row.value)
 }

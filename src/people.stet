@@ -1,12 +1,11 @@
 // Reads what the book has about a person, from all the contacts that have been merged into one.
 // A person is known by the survivor's id.
 import error
-import sql { Row }
+import sql
 import server/db { Tx }
 import server/row_ids { Id }
 import ./access { Contacts, Member }
-import ./cards { Card, Record }
-import ./values { Value }
+import ./cards { Card, PersonsRecord, PersonsValue }
 
 // Returns the survivor, so that a merged contact's id goes on working. Fails with 404 if there's no
 // such contact.
@@ -19,8 +18,6 @@ pub fn records_of(member: Member, person: Id<Contacts>) -> sql.Rows<Contacts> {
   access.contacts(member).where("survivor_id = {person}")
 }
 
-pub data PersonsValue is Row { survivor_id: Int, value: Value }
-
 pub fn values_of(member: Member, persons: [Int]) -> sql.Rows<PersonsValue> {
   """
     select survivor_id, field_value.id, contact_id, field, coalesce(text, company.name) as text,
@@ -32,23 +29,11 @@ pub fn values_of(member: Member, persons: [Int]) -> sql.Rows<PersonsValue> {
     """
 }
 
-data PersonsRecord is Row { survivor_id: Int, record: Record }
-
 // Returns a card for each of these survivors, in the same order.
 pub fn cards_of(edit tx: Tx, member: Member, persons: [Int]) -> List<Card> {
-  var records = Map<Int, List<Record>>(), known = Map<Int, List<Value>>()
-  for row in tx.all<PersonsRecord>(
+  records = tx.all<PersonsRecord>(
     "select * from {access.contacts(member)} where survivor_id = any({persons}) order by id"
-  ) {
-    records.get_or_insert(row.survivor_id, []).push(row.record)
-  }
-
-  for row in tx.all<PersonsValue>("select * from {values_of(member, persons)} v") {
-    known.get_or_insert(row.survivor_id, []).push(row.value)
-  }
-
-  persons.map(id => {
-    own = records.get(id) else panic("a survivor is one of its own records")
-    Card.of(id, own, known.get(id) else [])  // Reps may have removed every value.
-  })
+  )
+  known = tx.all<PersonsValue>("select * from {values_of(member, persons)} v")
+  cards.of_persons(persons, records, known)
 }

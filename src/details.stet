@@ -43,6 +43,17 @@ fn typed(field: Field, text: Str, take match_key: Text?) -> Entry {
 }
 
 fn Details.entries(self, home: Home) -> List<Entry> {
+  // Each field that was sent is saved once, under its own name, and no other is.
+  claim every field: Field {
+    if succeeds {
+      result.count(entry => entry.field == field) == if @sends(field) { 1 } else { 0 }
+    }
+  }
+
+  claim if succeeds {
+    every entry in result { @holds(entry) }
+  }
+
   var entries = List<Entry>()
   if @name is some(name) { entries.push(typed(:name, name, match_keys.of_name(name))) }
   if @email is some(email) {
@@ -60,9 +71,30 @@ fn Details.entries(self, home: Home) -> List<Entry> {
   entries
 }
 
+spec fn Details.sends(self, field: Field) -> Bool {
+  match field {
+    :name => @name is not none
+    :email => @email is not none
+    :phone => @phone is not none
+    :title => @title is not none
+    :company => @company_id is not none
+  }
+}
+
+spec fn Details.holds(self, entry: Entry) -> Bool {
+  match entry.field {
+    :name => @name is some(sent) and entry.text == unicode.trim(sent)
+    :email => @email is some(sent) and entry.text == unicode.trim(sent)
+    :phone => @phone is some(sent) and entry.text == unicode.trim(sent)
+    :title => @title is some(sent) and entry.text == unicode.trim(sent)
+    :company => entry.company_id == @company_id
+  }
+}
+
 // A date in the future would beat every later correction, and one before 1970 is a slip.
 fn Details.collection_time(self, now: Moment) -> Moment? {
   claim if result is some(time) { time <= now and time == (@collected_at else now) }
+  claim (result is not none) == (Moment.epoch() <= (@collected_at else now) <= now)
 
   time = @collected_at else now
   if Moment.epoch() <= time <= now { time } else { none }
@@ -77,19 +109,58 @@ data NewValue is Row {
   added_by: Int,
 }
 
-pub fn save(edit tx: Tx, member: Member, contact_id: Id<Contacts>, details: Details) {
-  entries = details.entries(settings.Given<Home>.get())
-  error.check(not entries.is_empty(), "send at least one field")
-  time = details.collection_time(Clock.now())
-  collected_at = error.check_field("collected_at", time, "has to be between 1970 and now")
-  if details.company_id is some(id) { companies.check_exists(edit tx, member, id) }
+// Returns the rows to save.
+fn Details.new_values(
+  self,
+  contact_id: Id<Contacts>,
+  added_by: Int,
+  home: Home,
+  now: Moment,
+) -> List<NewValue> {
+  // No field that was sent is left out, and each says truly where it came from.
+  claim every field: Field {
+    if succeeds and @sends(field) {
+      any value in result { value.entry.field == field }
+    }
+  }
 
-  trust = details.trust else details.source.usual_trust
-  added_by = access.account_id(member)
-  _ = tx.insert_all(
-    access.values(member),
-    entries.map(entry => {
-      NewValue { contact_id, entry, source: details.source, trust, collected_at, added_by }
-    }),
-  )
+  claim if succeeds {
+    every value in result {
+      @holds(value.entry)
+        and value.contact_id == contact_id
+        and value.source == @source
+        and value.added_by == added_by
+    }
+  }
+
+  // A value is confirmed if the rep says so, or heard it on a call and doesn't say otherwise.
+  claim if succeeds {
+    every value in result {
+      (value.trust == :confirmed)
+        == (@trust == some(:confirmed) or (@trust is none and @source == :phone_call))
+    }
+  }
+
+  // It has the date that was sent, and that's never one that would beat a later correction.
+  claim if succeeds {
+    every value in result {
+      value.collected_at == (@collected_at else now) and value.collected_at <= now
+    }
+  }
+
+  entries = @entries(home)
+  error.check(not entries.is_empty(), "send at least one field")
+  time = @collection_time(now)
+  collected_at = error.check_field("collected_at", time, "has to be between 1970 and now")
+  trust = @trust else @source.usual_trust
+  entries.map(entry => {
+    NewValue { contact_id, entry, source: @source, trust, collected_at, added_by }
+  })
+}
+
+pub fn save(edit tx: Tx, member: Member, contact_id: Id<Contacts>, details: Details) {
+  home = settings.Given<Home>.get()
+  rows = details.new_values(contact_id, access.account_id(member), home, Clock.now())
+  if details.company_id is some(id) { companies.check_exists(edit tx, member, id) }
+  _ = tx.insert_all(access.values(member), rows)
 }

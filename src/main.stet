@@ -24,7 +24,25 @@ import ./notes
 import ./query_names
 import ./suggestions
 
+// Only these four handlers write to a contact's row, whatever routes are added.
+claim never uses access.contacts_to_merge except [merges.merge]
+claim never uses access.contacts_to_opt_in except [mailing.opt_back_in]
+claim never uses access.contacts_to_write except [contacts.add_contact, mailing.opt_out]
+
 fn add_routes(edit router: http.Router<Text>) {
+  // Only the health check runs for someone who isn't signed in.
+  claim before http.Router.adds(_, route, _) {
+    route.entry is :credential | :staff or route.text == "GET /healthz"
+  }
+
+  // Only a manager merges, opts someone back in, or changes the team.
+  claim before http.Router.adds(_, route, _) {
+    if route.text is "POST /contacts/:id/merge" | "DELETE /contacts/:id/opt-out" | "POST /accounts"
+        | "POST /accounts/:id/token" | "DELETE /accounts/:id/token" {
+      route.entry is :staff
+    }
+  }
+
   accounts.add_routes(edit router)
   companies.add_routes(edit router)
   contacts.add_routes(edit router)

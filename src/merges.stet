@@ -21,6 +21,19 @@ pub fn add_routes(edit router: http.Router<Text>) {
 data Duplicates is Json { duplicate_ids: List<Int> }
 
 fn merge(manager: Manager, edit tx: Tx, id: Id<Contacts>, sent: Duplicates) -> Changed {
+  // A merge can't add, move or drop a deal, a note or a value, since it never reaches their tables.
+  claim never uses access.deals
+  claim never uses access.notes
+  claim never uses access.values
+
+  // It's only saved once the whole group, survivor included, has passed both checks.
+  claim before access.contacts_to_merge(_) {
+    any check_current(_, _, ids) returned _ { ids == [id.value] + sent.duplicate_ids }
+      and any differences.check_none_among(_, _, ids) returned _ {
+        ids == [id.value] + sent.duplicate_ids
+      }
+  }
+
   error.check(not sent.duplicate_ids.is_empty(), "name at least one duplicate")
   error.check(not sent.duplicate_ids.has(id.value), "a contact can't be its own duplicate")
   member = http.caller_of_staff(manager)

@@ -1,0 +1,335 @@
+// A plain model of the book, which the server is compared with. It merges as the spec describes,
+// by moving everything to the survivor, and calls none of the server's code.
+import json { Json }
+import keys
+import server/scenarios { TestClient }
+import ./team { admin, with_server }
+
+with scenarios
+with Keys, keys.KeyChecks = team.server_keys()
+
+// ## What a team may do
+// There are few of each thing, so that they often meet.
+
+const book_size = 6
+
+type Slot = Int where 1 <= it <= book_size
+type Day = Int where 1 <= it <= 3
+type Field = name | email | phone | title | company
+type Source = web_form | trade_show | phone_call | other
+type Trust = imported | confirmed
+
+// Two values with one `meaning` are the same name, address or number.
+type Meaning = Int where 0 <= it < 3
+data Typed { field: Field, meaning: Meaning, is_respelled: Bool }
+
+fn Typed.text(self) -> Text {
+  spellings: List<(Text, Text)> = match @field {
+    :name => [("Pat Lee", "LEE, Pat Q."), ("José Díaz", "Dr. jose diaz"), ("Pat Li", "li pat")]
+    :email => [
+      ("pat@acme.com", "Pat+expo@ACME.com"),
+      ("p.at@acme.com", "P.AT@acme.com"),
+      ("p.at@gmail.com", "pat@googlemail.com"),
+    ]
+    :phone => [
+      ("(415) 555-0100", "+1 415 555 0100"),
+      ("415 555 0100 x2", "1-415-555-0100 ext. 2"),
+      ("+44 20 7946 0111", "+44 020 7946 0111"),
+    ]
+    :title => [("Buyer", "buyer"), ("Pat Lee", "CEO"), ("Owner", "owner")]
+    :company => companies.map(name => (copy name, copy name))
+  }
+
+  if @is_respelled { spellings[@meaning].1 } else { spellings[@meaning].0 }
+}
+
+const companies: List<Text> = ["Acme", "Globex", "Initech"]
+
+// With no `day`, it was collected just now.
+data Sent { first: Typed, second: Typed?, source: Source, trust: Trust?, day: Day? }
+
+fn Sent.fields(self) -> List<Typed> {
+  if @second is some(second) and second.field != @first.field {
+    return [@first, second].sorted_by(typed => Int(typed.field))
+  }
+
+  [@first]
+}
+
+// Returns the inside of a JSON object.
+fn Sent.members(self) -> Text {
+  var body = "\"source\":\"{@source.name}\""
+  if @trust is some(trust) { body.add(",\"trust\":\"{trust.name}\"") }
+  if @day is some(day) { body.add(",\"collected_at\":\"2027-01-0{day}T00:00:00Z\"") }
+  for typed in @fields() {
+    body.add(match typed.field {
+      :company => ",\"company_id\":{typed.meaning + 1}"
+      else => ",\"{typed.field.name}\":\"{typed.text()}\""
+    })
+  }
+
+  body
+}
+
+type Action =
+  | learn(Slot, Sent)
+  | remove_value(Slot, u8)
+  | remove_shown(Slot, Field)
+  | add_deal(Slot)
+  | add_note(Slot)
+  | opt_out(Slot)
+  | opt_in(Slot)
+  | mark(Slot, Slot)
+  | merge(Slot, Slot)
+  | merge_three(Slot, Slot, Slot)
+
+// ## The model
+
+data Fact { id: Int, contact_id: Int, typed: Typed, source: Source, trust: Trust, day: Int }
+
+// A deal or a note.
+data Item is Json { id: Int, contact_id: Int }
+
+data Person {
+  ids: List<Int>,  // The first is the survivor's.
+  facts: List<Fact> = [],
+  deals: List<Item> = [],
+  notes: List<Item> = [],
+  opted_out: Bool = false,
+}
+
+// Goes through the field's values as they were entered, and keeps one.
+fn Person.shown(self, field: Field) -> Fact? {
+  var kept: Fact? = none
+  for new in @facts.filter(fact => fact.typed.field == field).sorted_by(fact => fact.id) {
+    if kept is some(held) {
+      if held.trust == :confirmed and new.trust == :imported { continue }
+      if held.trust == new.trust and held.day > new.day { continue }
+    }
+
+    kept = new
+  }
+
+  kept
+}
+
+data Model {
+  rep: TestClient,
+  people: List<Person> = [],
+  marks: List<(Int, Int)> = [],
+  value_count: Int = 0,
+  deal_count: Int = 0,
+  note_count: Int = 0,
+}
+
+fn Model.place(self, id: Int) -> Int {
+  @people.find_where(person => person.ids.has(id)) else panic("no contact is ever lost")
+}
+
+fn Model.survivor(self, id: Int) -> Int { @people[@place(id)].ids[0] }
+
+fn Model.has_mark_among(self, ids: [Int]) -> Bool {
+  @marks.any(((a, b)) => ids.has(a) and ids.has(b))
+}
+
+fn Model.learn(edit self, id: Int, sent: Sent) {
+  trust: Trust = sent.trust else if sent.source == :phone_call { :confirmed } else { :imported }
+  (contact_id, day) = (@survivor(id), sent.day else 99)
+  for typed in sent.fields() {
+    @value_count += 1
+    fact = Fact { id: @value_count, contact_id, typed, source: sent.source, trust, day }
+    @people[@place(id)].facts.push(fact)
+  }
+}
+
+// Returns the status that the server should give.
+fn Model.merge(edit self, kept: Int, duplicates: [Int]) -> Int {
+  if duplicates.has(kept) { return 400 }
+  group = [kept] + duplicates
+  if group.any(id => @survivor(id) != id) { return 409 }
+  if @has_mark_among(group.flat_map(id => copy @people[@place(id)].ids)) { return 409 }
+
+  for id in Set.of(duplicates) {
+    gone = @people.remove(@place(id))
+    edit survivor = @people[@place(kept)]
+    survivor.ids.extend(gone.ids)
+    survivor.facts.extend(gone.facts)
+    survivor.deals.extend(gone.deals)
+    survivor.notes.extend(gone.notes)
+    survivor.opted_out = survivor.opted_out or gone.opted_out
+  }
+
+  200
+}
+
+// ## Doing the same to both
+
+fn Model.add_contact(edit self, sent: Sent, opted_out: Bool) {
+  reply = @rep.post("/contacts", "\{{sent.members()},\"opted_out\":{opted_out}}")
+  if sent.fields().all(typed => typed.field is :title | :company) {
+    expect reply.status() == 400
+    name = Typed { ..sent.first, field: :name }
+    return @add_contact(Sent { ..sent, first: name }, opted_out)
+  }
+
+  id = @people.size + 1
+  expect reply.status() == 201 and reply.int_at("id") == id
+  @people.push(Person { ids: [id], opted_out })
+  @learn(id, sent)
+}
+
+fn Model.remove_value(edit self, id: Int, value_id: Int) {
+  status = @rep.delete("/contacts/{id}/values/{value_id}").status()
+  edit facts = @people[@place(id)].facts
+  expect status == if facts.any(fact => fact.id == value_id) { 204 } else { 404 }
+  facts.retain(fact => fact.id != value_id)
+}
+
+fn Model.act(edit self, action: Action) {
+  match action {
+    :learn(id, sent) => {
+      expect @rep.post("/contacts/{id}/values", "\{{sent.members()}}").status() == 200
+      @learn(id, sent)
+    }
+    :remove_value(id, pick) => @remove_value(id, 1 + Int(pick) % @value_count)
+    :remove_shown(id, field) => @remove_value(id, @people[@place(id)].shown(field)?.id else 0)
+    :add_deal(id) => {
+      expect team.add_deal(@rep, id, "Pilot").status() == 201
+      @deal_count += 1
+      deal = Item { id: @deal_count, contact_id: @survivor(id) }
+      @people[@place(id)].deals.push(deal)
+    }
+    :add_note(id) => {
+      expect team.add_note(@rep, id, "Call back").status() == 201
+      @note_count += 1
+      note = Item { id: @note_count, contact_id: @survivor(id) }
+      @people[@place(id)].notes.push(note)
+    }
+    :opt_out(id) => {
+      expect @rep.put("/contacts/{id}/opt-out", "").status() == 204
+      @people[@place(id)].opted_out = true
+    }
+    :opt_in(id) => {
+      expect admin().delete("/contacts/{id}/opt-out").status() == 204
+      @people[@place(id)].opted_out = false
+    }
+    :mark(a, b) => {
+      are_two = @place(a) != @place(b)
+      expect team.mark_different(@rep, a, b).status() == if are_two { 204 } else { 409 }
+      if are_two { @marks.push((a, b)) }
+    }
+    :merge(kept, a) => expect team.merge(admin(), kept, [a]).status() == @merge(kept, [a])
+    :merge_three(kept, a, b) => {
+      expect team.merge(admin(), kept, [a, b]).status() == @merge(kept, [a, b])
+    }
+  }
+}
+
+// ## Comparing them
+
+data SeenValue is Json {
+  id: Int,
+  contact_id: Int,
+  field: Text,
+  text: Text,
+  source: Text,
+  trust: Text,
+  added_by: Int,
+}
+
+fn Fact.seen(self) -> SeenValue {
+  SeenValue {
+    id: @id,
+    contact_id: @contact_id,
+    field: @typed.field.name,
+    text: @typed.text(),
+    source: @source.name,
+    trust: @trust.name,
+    added_by: 2,
+  }
+}
+
+data SeenRecord is Json { id: Int }
+
+data SeenCard is Json {
+  id: Int,
+  name: SeenValue?,
+  email: SeenValue?,
+  phone: SeenValue?,
+  title: SeenValue?,
+  company: SeenValue?,
+  opted_out: Bool,
+  merged: List<SeenRecord>,
+}
+
+fn Person.card(self) -> SeenCard {
+  SeenCard {
+    id: @ids[0],
+    name: @shown(:name)?.seen(),
+    email: @shown(:email)?.seen(),
+    phone: @shown(:phone)?.seen(),
+    title: @shown(:title)?.seen(),
+    company: @shown(:company)?.seen(),
+    opted_out: @opted_out,
+    merged: @ids[1..].sorted().map(id => SeenRecord { id }),
+  }
+}
+
+// Reads a whole list, a few items at a time, so that it tests the paging too.
+fn Model.list<T: Json + Owned>(self, path: Str, query: Str = "") -> List<T> {
+  var items = List<T>(), after = ""
+  loop {
+    page = json.parse(@rep.get("{path}?limit=3&after={after}&{query}").body)
+    items.append(page.at("items").decode<List<T>>())
+    after = page.at("next").opt_text() else return items
+  }
+}
+
+fn Model.compare_person(self, id: Int) {
+  (person, page) = (@people[@place(id)], @rep.get("/contacts/{id}"))
+  expect json.decode<SeenCard>(page.body) == person.card()
+  expect json.decode<List<Item>>(page.json_at("deals")) == person.deals.sorted_by(deal => deal.id)
+  expect @list<Item>("/contacts/{id}/notes") == person.notes.sorted_by(note => -note.id)
+  expect @list<SeenValue>("/contacts/{id}/values")
+    == person.facts.sorted_by(fact => fact.id).map(fact => fact.seen())
+}
+
+fn Model.compare(self) {
+  for id in 1..=book_size { @compare_person(id) }
+
+  var pairs = 0
+  for i, one in @people {
+    pairs += @people[..i].count(other => {
+      not @has_mark_among(one.ids + other.ids) and one.facts.any(fact => {
+        fact.typed.field is :name | :email | :phone and other.facts.any(theirs => {
+          theirs.typed.field == fact.typed.field and theirs.typed.meaning == fact.typed.meaning
+        })
+      })
+    })
+  }
+
+  expect @rep.get("/duplicates").int_at("items.size") == pairs
+}
+
+data Start { sent: Sent, opted_out: Bool }
+
+fn play(starts: [Start], actions: [Action]) {
+  with_server(() => {
+    var model = Model { rep: team.hire("ann") }
+    for name in companies { _ = model.rep.post("/companies", "\{\"name\":\"{name}\"}") }
+    for start in starts { model.add_contact(start.sent, start.opted_out) }
+    for action in actions {
+      model.act(action)
+      if action is :merge(_, _) | :merge_three(_, _, _) { model.compare() }
+    }
+
+    model.compare()
+  })
+}
+
+type Actions = List<Action> where it.size <= 14
+
+test "the server agrees with a plain model" (starts: [Start; book_size], actions: Actions) {
+  set_time_limit(5m)
+  play(starts, actions)
+}

@@ -2,6 +2,7 @@
 // by moving everything to the survivor, and calls none of the server's code.
 import json { Json }
 import keys
+import random { Rng }
 import server/scenarios { TestClient }
 import ./team { admin, with_server }
 
@@ -275,6 +276,46 @@ fn Person.card(self) -> SeenCard {
   }
 }
 
+data SeenDeal is Json { id: Int, survivor_id: Int }
+data SeenOther is Json { contact_id: Int }
+data SeenPair is Json { contact_id: Int, other_id: Int, matches: List<Text>, score: Int }
+
+fn Person.is_found_by(self, word: Str) -> Bool {
+  @facts.any(
+    fact => fact.typed.field != :company and fact.typed.text().lower_ascii().contains(word)
+  )
+}
+
+fn Person.meanings(self, field: Field) -> Set<Int> {
+  Set.of(@facts.filter(fact => fact.typed.field == field).map(fact => Int(fact.typed.meaning)))
+}
+
+// Returns none if these two shouldn't be suggested.
+fn Model.pair(self, one: Person, other: Person, compared: [Field]) -> SeenPair? {
+  shared = compared.filter(field => one.meanings(field).has_any(other.meanings(field)))
+  if shared.is_empty() or one.ids == other.ids or @has_mark_among(one.ids + other.ids) {
+    return none
+  }
+
+  SeenPair {
+    contact_id: one.ids[0],
+    other_id: other.ids[0],
+    matches: shared.map(field => copy field.name),
+    score: shared.sum(field => match field {
+      :email => 4
+      :phone => 2
+      else => 1
+    }),
+  }
+}
+
+fn Model.pairs(self, compared: [Field]) -> List<SeenPair> {
+  @people
+    .flat_map(one => @people.filter_map(other => @pair(one, other, compared)))
+    .filter(pair => pair.contact_id < pair.other_id)
+    .sorted_by(pair => (pair.contact_id, pair.other_id))
+}
+
 // Reads a whole list, a few items at a time, so that it tests the paging too.
 fn Model.list<T: Json + Owned>(self, path: Str, query: Str = "") -> List<T> {
   var items = List<T>(), after = ""
@@ -292,23 +333,39 @@ fn Model.compare_person(self, id: Int) {
   expect @list<Item>("/contacts/{id}/notes") == person.notes.sorted_by(note => -note.id)
   expect @list<SeenValue>("/contacts/{id}/values")
     == person.facts.sorted_by(fact => fact.id).map(fact => fact.seen())
+
+  others = @people.filter(other => @has_mark_among(person.ids + other.ids))
+  expect @list<SeenOther>("/contacts/{id}/different-from").map(other => other.contact_id)
+    == others.map(other => other.ids[0]).sorted()
+
+  pairs = @people.filter_map(other => @pair(person, other, [:email, :name, :phone]))
+  expect @list<SeenPair>("/contacts/{id}/duplicates")
+    == pairs.sorted_by(pair => (-pair.score, -pair.other_id))
+}
+
+fn Model.compare_lists(self) {
+  everyone = @people.sorted_by(person => person.ids[0])
+  expect @list<SeenCard>("/contacts") == everyone.map(person => person.card())
+  for opted_out in [false, true] {
+    wanted = everyone.filter(person => person.opted_out == opted_out)
+    expect @list<SeenCard>("/contacts", "opted_out={opted_out}") == wanted.map(one => one.card())
+    expect @list<SeenCard>("/contacts", "opted_out={opted_out}&search=ACME")
+      == wanted.filter(one => one.is_found_by("acme")).map(one => one.card())
+  }
+
+  deals = everyone.flat_map(person => {
+    person.deals.map(deal => SeenDeal { id: deal.id, survivor_id: person.ids[0] })
+  })
+
+  expect deals.size == @deal_count and @list<SeenDeal>("/deals") == deals.sorted_by(deal => deal.id)
+
+  expect @list<SeenPair>("/duplicates") == @pairs([:email, :name, :phone])
+  expect @list<SeenPair>("/duplicates", "field=phone&field=email") == @pairs([:email, :phone])
 }
 
 fn Model.compare(self) {
   for id in 1..=book_size { @compare_person(id) }
-
-  var pairs = 0
-  for i, one in @people {
-    pairs += @people[..i].count(other => {
-      not @has_mark_among(one.ids + other.ids) and one.facts.any(fact => {
-        fact.typed.field is :name | :email | :phone and other.facts.any(theirs => {
-          theirs.typed.field == fact.typed.field and theirs.typed.meaning == fact.typed.meaning
-        })
-      })
-    })
-  }
-
-  expect @rep.get("/duplicates").int_at("items.size") == pairs
+  @compare_lists()
 }
 
 data Start { sent: Sent, opted_out: Bool }
@@ -318,9 +375,9 @@ fn play(starts: [Start], actions: [Action]) {
     var model = Model { rep: team.hire("ann") }
     for name in companies { _ = model.rep.post("/companies", "\{\"name\":\"{name}\"}") }
     for start in starts { model.add_contact(start.sent, start.opted_out) }
-    for action in actions {
+    for step, action in actions {
       model.act(action)
-      if action is :merge(_, _) | :merge_three(_, _, _) { model.compare() }
+      if action is :merge(_, _) | :merge_three(_, _, _) or step % 10 == 9 { model.compare() }
     }
 
     model.compare()
@@ -332,4 +389,49 @@ type Actions = List<Action> where it.size <= 14
 test "the server agrees with a plain model" (starts: [Start; book_size], actions: Actions) {
   set_time_limit(5m)
   play(starts, actions)
+}
+
+// ## Long histories
+// Generated ones shrink well, but are mostly too short for a chain of merges or a tie in one field.
+
+fn draw<T: Copy>(edit rng: Rng, choices: [T]) -> T { choices[rng.below(choices.size)] }
+
+fn draw_typed(edit rng: Rng) -> Typed {
+  Typed { field: draw(edit rng, Field.all), meaning: rng.below(3), is_respelled: rng.chance(0.5) }
+}
+
+fn draw_sent(edit rng: Rng) -> Sent {
+  Sent {
+    first: draw_typed(edit rng),
+    second: draw_typed(edit rng),
+    source: draw(edit rng, Source.all),
+    trust: draw<Trust?>(edit rng, [none, none, :imported, :confirmed]),
+    day: draw<Day?>(edit rng, [none, 1, 2, 3]),
+  }
+}
+
+fn draw_action(edit rng: Rng) -> Action {
+  (a, b, c) = (rng.between(1, book_size), rng.between(1, book_size), rng.between(1, book_size))
+  match rng.below(24) {
+    0..=7 => :learn(a, draw_sent(edit rng))
+    8 => :remove_value(a, u8(rng.below(256)))
+    9..=10 => :remove_shown(a, draw(edit rng, Field.all))
+    11..=12 => :add_deal(a)
+    13..=14 => :add_note(a)
+    15..=16 => :opt_out(a)
+    17 => :opt_in(a)
+    18 => :mark(a, b)
+    19..=22 => :merge(a, b)
+    else => :merge_three(a, b, c)
+  }
+}
+
+test "the server agrees with the model over long histories" {
+  set_time_limit(5m)
+  var rng = random.new(each(1..=8))
+  starts = List.filled_by(book_size, _ => {
+    Start { sent: draw_sent(edit rng), opted_out: rng.chance(0.2) }
+  })
+
+  play(starts, List.filled_by(50, _ => draw_action(edit rng)))
 }

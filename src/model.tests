@@ -83,6 +83,7 @@ type Action =
   | mark(Slot, Slot)
   | merge(Slot, Slot)
   | merge_three(Slot, Slot, Slot)
+  | merge_survivors(Slot, Slot)
 
 // ## The model
 
@@ -220,6 +221,7 @@ fn Model.act(edit self, action: Action) {
       if are_two { @marks.push((a, b)) }
     }
     :merge(kept, a) => expect team.merge(admin(), kept, [a]).status() == @merge(kept, [a])
+    :merge_survivors(a, b) => @act(:merge(@survivor(a), @survivor(b)))
     :merge_three(kept, a, b) => {
       expect team.merge(admin(), kept, [a, b]).status() == @merge(kept, [a, b])
     }
@@ -377,7 +379,8 @@ fn play(starts: [Start], actions: [Action]) {
     for start in starts { model.add_contact(start.sent, start.opted_out) }
     for step, action in actions {
       model.act(action)
-      if action is :merge(_, _) | :merge_three(_, _, _) or step % 10 == 9 { model.compare() }
+      is_merge = action is :merge(_, _) | :merge_three(_, _, _) | :merge_survivors(_, _)
+      if is_merge or step % 10 == 9 { model.compare() }
     }
 
     model.compare()
@@ -412,7 +415,7 @@ fn draw_sent(edit rng: Rng) -> Sent {
 
 fn draw_action(edit rng: Rng) -> Action {
   (a, b, c) = (rng.between(1, book_size), rng.between(1, book_size), rng.between(1, book_size))
-  match rng.below(24) {
+  match rng.below(26) {
     0..=7 => :learn(a, draw_sent(edit rng))
     8 => :remove_value(a, u8(rng.below(256)))
     9..=10 => :remove_shown(a, draw(edit rng, Field.all))
@@ -420,8 +423,9 @@ fn draw_action(edit rng: Rng) -> Action {
     13..=14 => :add_note(a)
     15..=16 => :opt_out(a)
     17 => :opt_in(a)
-    18 => :mark(a, b)
-    19..=22 => :merge(a, b)
+    18..=19 => :mark(a, b)
+    20 => :merge(a, b)
+    21..=24 => :merge_survivors(a, b)
     else => :merge_three(a, b, c)
   }
 }

@@ -2,8 +2,10 @@
 import json
 import keys
 import server/access_test { Customer }
-import server/scenarios { kill, start }
+import server/request_search
+import server/scenarios { TestClient, anonymous, kill, start }
 import server/test_db
+import server/two_worlds
 import ./team { add_contact, admin, hire, merge, with_server }
 
 with scenarios
@@ -35,16 +37,40 @@ test "a merge is saved whole or not at all, whatever fails" {
 
 // ## Access
 
+// Shows the access test what a list's `after` looks like.
+fn read_second_page(rep: TestClient, path: Str) {
+  expect rep.get("{path}?after={rep.get("{path}?limit=1").text_at("next")}").status() == 200
+}
+
+// Hires someone, and then revokes their token.
+fn former_manager(name: Str) -> TestClient {
+  id = admin().post("/accounts", "\{\"name\":\"{name}\",\"role\":\"manager\"}").int_at("id")
+  token = admin().post("/accounts/{id}/token", "").text_at("token")
+  expect admin().delete("/accounts/{id}/token").status() == 204
+  team.with_token(name, token)
+}
+
 fn set_up_team(name: Str) -> Customer {
   (rep, manager) = (hire(name), hire("{name} boss", "manager"))
-  _ = rep.post("/companies", json.object().text("name", name).finish())
-  ids = List.filled_by(4, _ => add_contact(rep, "\"name\":\"{name}\""))
+  ids = List.filled_by(7, _ => add_contact(rep, "\"name\":\"{name}\""))
   _ = rep.post("/contacts/{ids[0]}/values", `{"source":"other","title":"Buyer"}`)
-  _ = team.add_deal(rep, ids[0], name)
-  _ = team.add_note(rep, ids[0], name)
-  _ = team.mark_different(rep, ids[0], ids[1])
-  _ = merge(manager, ids[0], [ids[2]])
+  for other in [ids[1], ids[4]] {
+    _ = rep.post("/companies", json.object().text("name", name).finish())
+    _ = team.add_deal(rep, ids[0], name)
+    _ = team.add_note(rep, ids[0], name)
+    _ = team.mark_different(rep, ids[0], other)
+  }
+
+  _ = merge(manager, ids[0], [ids[2], ids[6]])
   _ = rep.put("/contacts/{ids[0]}/opt-out", "")
+  for path in ["/accounts", "/companies", "/contacts", "/deals", "/duplicates"] {
+    read_second_page(rep, path)
+  }
+
+  for list in ["values", "notes", "duplicates", "different-from"] {
+    read_second_page(rep, "/contacts/{ids[0]}/{list}")
+  }
+
   Customer {
     people: [rep],
     staff: [manager],
@@ -57,6 +83,7 @@ fn set_up_team(name: Str) -> Customer {
     never_changes: [
       ([rep], "select id, role, token_hash::text from account"),
       ([rep], "select id, merged_into from contact where merged_into is not null"),
+      ([rep], "select opted_out from contact where id = {ids[0]}"),
     ],
   }
 }
@@ -65,4 +92,23 @@ fn set_up_team(name: Str) -> Customer {
 test "strangers are kept out of every route, and reps out of the managers'" {
   set_time_limit(5m)
   access_test.run(with_server, set_up_team, [:shared("/*")], read_rows: test_db.rows)
+}
+
+test "no stranger, and nobody whose token was revoked, can tell that a contact was added" {
+  set_time_limit(5m)
+  two_worlds.run(with_server, worlds => {
+    ann = hire("ann")
+    _ = worlds.secretly(
+      owner: ann,
+      outsiders: [anonymous(), team.with_token("eve", "a guess at a token"), former_manager("meg")],
+      () => ann.post("/contacts", `{"source":"web_form","name":"Pat Lee","opted_out":true}`),
+    )
+    worlds.also_get(["/contacts?search=Pat", "/contacts?optedout=true"])
+  })
+}
+
+// A route that broke one of the database's rules would get 500.
+test "no run of requests gets a 500" (seed: request_search.Seed) {
+  set_time_limit(5m)
+  request_search.run(with_server, seed, set_up_team)
 }

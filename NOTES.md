@@ -14,6 +14,8 @@
 4. A confirmed value is never replaced by an imported one. Between equals, the newer one wins.
 5. A contact's page shows every related deal, and the true source of each surviving field.
 6. Only a manager merges, and nobody outside the team sees or changes the book.
+7. A merged contact stays with its survivor, and so do its opt-out, deals and notes.
+8. Nobody who has opted out is on the mailing list, which is `GET /contacts?opted_out=false`.
 
 ## Other rules
 - Values are weighed in the same way without a merge, so a later import doesn't replace a confirmed value. To correct one, add another confirmed value, or remove the wrong one.

@@ -55,21 +55,39 @@ Each needs a bearer token, apart from `GET /healthz`. Those in bold are for mana
 
 *Details* are a `source` (`web_form`, `trade_show`, `phone_call` or `other`), `trust?` (`confirmed` or `imported`), `collected_at?` (RFC 3339), and any of `name`, `email`, `phone`, `title` and `company_id`.
 
-A list returns up to 100 `items`, or `limit`. If there are more, pass its `next` as `after`. A write that's sent again with the same `Idempotency-Key` header is only done once, apart from a request for a token. NOTES.md has the finer rules.
+A list returns up to 100 `items`, or `limit`. If there are more, pass its `next` as `after`, with the same filters. A write that's sent again with the same `Idempotency-Key` header is only done once, apart from a request for a token. NOTES.md has the finer rules.
 
 ## What keeps the rules
 
 A merge only points the duplicates' rows at the survivor. Values, deals, notes, opt-outs and marks stay where they were added, and a page reads all of a person's rows.
 
-**Proved**, of the rows that the code is given:
+**Proved of the code that weighs and gathers rows:**
 - Each field shows one of the person's own values, with its source. A confirmed one beats any imported one, and between equals the newest wins. The order of the values doesn't matter.
-- A person is opted out exactly when one of their contacts is.
-- The check before a merge only refuses a group that has both sides of a mark, and a merge that it allows leaves every marked pair apart.
+- A person's fields and opt-out come from all of their rows that were read, and from nobody else's. They're opted out exactly when one of those contacts is.
+- If a rep's details are accepted, each field becomes a row with its text, and with the source, trust and date that were sent or their defaults. That date is never in the future.
+- The check before a merge only refuses a group that has both sides of a mark. A merge that it allows leaves apart every marked pair that it was given.
+- The digits of a phone number that begins with "+" get the same key whatever the team's country is. That they get the right one is only tested.
 
-Finding those rows, saving the merge and writing the reply are only tested.
+**Proved of the whole server:**
+- Every route but the health check needs a signed-in caller. The five in bold above need a manager.
+- A merge never reaches the tables of deals, notes or values, so it can't change their number. It's only saved after its whole group has been checked for marks and earlier merges.
+- Only four handlers write to a contact's row: adding one, opting out, opting back in and merging.
 
-**Checked by the database at every commit:** two contacts that are marked as different never have one survivor; no mark, deal or note is deleted; merging a contact doesn't change its opt-out; and a value's source is never rewritten.
+**The proofs stop at SQL.** They don't say which rows a statement reads or changes, whose a token is, or what JSON is sent.
 
-**Only tested:** that the survivor has every deal and note, who may use each route, normalizing and suggesting. The server is compared with a plain model on generated histories, and a merge is tried under crashes and lost replies. test/two_servers.py races two real copies, and merges 10,900 contacts at once.
+**Checked by the database at every commit,** whichever route or program writes:
+- Two contacts that are marked as different never have one survivor, and a mark is never changed or deleted.
+- A merged contact stays merged, and only moves when its survivor does. No contact is deleted.
+- A deal or a note stays on its contact, and is never deleted. With the rule above, that keeps each with the survivor.
+- A transaction that merges a duplicate can't clear its opt-out.
+- A value, a note or a company is never edited, and no company is deleted.
 
-**Measured by hand,** with 200,000 contacts: a page or a merge takes about 10 ms, and a search 0.1 s. `GET /duplicates` takes about 5 s if it has to look through the whole book. One person's page still loads with 100,000 deals, and runs out of time with 200,000.
+**Checked on every call:** `GET /contacts?opted_out=` gives 500 sooner than list someone whose page says otherwise.
+
+**Only tested:**
+- That the statements find the right rows: all of a person's contacts, values, deals, notes and marks, everyone who may be mailed, and the suggestions. Also that a merge leaves the survivor's own opt-out alone. src/model.tests compares the pages and those lists with a plain model, on generated and long histories.
+- That names, emails and phones match as NOTES.md says, on examples and on drawn spellings, and that the migrations mend old keys.
+- That tokens sign in the right people, that no reply tells an outsider of a contact, that a misspelled parameter is refused, and that no run of generated requests gets a 500.
+- That a merge is whole under crashes, lost replies and races. test/two_servers.py races two real copies, and merges 10,900 contacts at once.
+
+**Measured by hand,** with 200,000 contacts: a page or a merge of two takes under 10 ms, a merge of 9,000 about 2 s, and a search 0.1 s. `GET /duplicates` takes about 5 s if it has to look through the whole book. One person's page still loads with 100,000 deals, and runs out of time with 200,000.

@@ -110,5 +110,5 @@ test "no stranger, and nobody whose token was revoked, can tell that a contact w
 // A route that broke one of the database's rules would get 500.
 test "no run of requests gets a 500" (seed: request_search.Seed) {
   set_time_limit(5m)
-  request_search.run(with_server, seed, set_up_team)
+  request_search.run(with_server, seed, set_up_team, requests: 250)
 }

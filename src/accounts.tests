@@ -1,5 +1,6 @@
 import keys
-import server/scenarios { anonymous }
+import tasks
+import server/scenarios { TestClient, anonymous, wait }
 import ./team { admin, hire, with_server }
 
 with scenarios
@@ -33,5 +34,28 @@ test "someone whose token is revoked is locked out" {
     expect admin().delete("/accounts/2/token").status() == 204
     expect ann.get("/accounts").status() == 401
     expect admin().delete("/accounts/9/token").status() == 404
+  })
+}
+
+// Account 2 sends a request's headers, loses its token, and only then finishes the body. It has to
+// be quick, since the library signs a slow request in again.
+fn held_past(ending: Str, caller: TestClient, method: Str, path: Str) -> Int {
+  statuses = tasks.map_index(2, i => {
+    if i == 0 {
+      return caller.with_slow_body(500ms).call(method, path, "\{}").status()
+    }
+
+    wait(100ms)
+    admin().call(ending, "/accounts/2/token", "").status()
+  })
+
+  expect statuses[1] < 300
+  statuses[0]
+}
+
+test "a manager can't get back in by a request that was begun before their token was revoked" {
+  with_server(() => {
+    meg = hire("meg", "manager")
+    expect held_past("DELETE", meg, "POST", "/accounts/2/token") == 401
   })
 }

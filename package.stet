@@ -13,3 +13,7 @@ limits src/main.stet
   only src/deals may use src/access.deals
   only src/notes may use src/access.notes
   nobody may use db.unchecked
+
+  // These callers are only checked as a request's headers arrive, so a revoked token can outlast
+  // that. A handler takes a Member or a Manager, which is checked again in its transaction.
+  nobody may use http.SignedIn.admit, http.Staff.admit

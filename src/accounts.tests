@@ -59,3 +59,19 @@ test "a manager can't get back in by a request that was begun before their token
     expect held_past("DELETE", meg, "POST", "/accounts/2/token") == 401
   })
 }
+
+test "a request in flight neither reads nor writes once its token is revoked or replaced" {
+  with_server(() => {
+    meg = hire("meg", "manager")
+    _ = team.add_contact(meg, `"name":"Pat","opted_out":true`)
+    (method, path) = each(
+      ("GET", "/accounts"),
+      ("GET", "/contacts/1"),
+      ("DELETE", "/contacts/1/values/1"),
+      ("DELETE", "/contacts/1/opt-out"),
+    )
+    before = admin().get("/contacts/1").body
+    expect held_past(each("DELETE", "POST"), meg, method, path) == 401
+    expect admin().get("/contacts/1").body == before
+  })
+}

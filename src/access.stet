@@ -2,13 +2,16 @@
 // owner. A statement takes each table from one of these functions, which asks for the kind of
 // caller that may use it.
 
+import error
 import json { Json }
 import keys
 import sql { Row }
 import server/auth
+import server/db { Tx }
 import server/http { SignedIn, Staff }
 import server/row_ids { Id }
 import server/tables
+import server/verbs
 
 // ## Callers
 
@@ -17,33 +20,60 @@ pub type Role = rep | manager
 pub Role is Json
 pub Role is Row
 
-// Anyone on the team, including a manager.
-pub type Member = SignedIn<Text>
-pub type Manager = Staff<Text>
-
-pub fn account_id(member: Member) -> Int {
-  member.id.to_int() else panic("sign_in only returns an account's id")
-}
+// Whoever sent a request's token. The admin's is a setting, so it has no hash.
+pub type Bearer { account_id: Int, token_hash: [u8; 32]? }
 
 // The first migration adds this account, which is a manager's.
-const admin_id: Str = "1"
+const admin_id = 1
 
 data TokenOwner is Row { id: Int, role: Role }
 
 // The admin's token is a setting. Every other is stored, as its hash.
-pub fn sign_in(request: http.SignInRequest, admin_token: keys.Key) -> auth.SignIn<Text> {
+pub fn sign_in(request: http.SignInRequest, admin_token: keys.Key) -> auth.SignIn<Bearer> {
   proof = auth.verify_key("ADMIN_TOKEN", request.bearer(), admin_token) catch e {
     return auth.key_unavailable(e)
   }
 
   if proof is not none {
-    return auth.by_proof_lookup(proof, _ => :found(copy admin_id, Int(Role.manager)))
+    admin = Bearer { account_id: admin_id, token_hash: none }
+    return auth.by_proof_lookup_with_id(proof, _ => :found(admin, Int(Role.manager)), id_text)
   }
 
-  auth.by_hash(request.bearer(), hash => {
-    owner = Accounts.whole().find_by_token<TokenOwner>("token_hash", hash) else return :unknown
-    :found("{owner.id}", Int(owner.role))
-  })
+  auth.by_hash_with_id(request.bearer(), find_bearer, id_text)
+}
+
+fn find_bearer(take hash: [u8; 32]) -> auth.LookupResult<Bearer> {
+  owner = Accounts.whole().find_by_token<TokenOwner>("token_hash", hash) else return :unknown
+  :found(Bearer { account_id: owner.id, token_hash: hash }, Int(owner.role))
+}
+
+fn id_text(bearer: Bearer) -> Text { "{bearer.account_id}" }
+
+// Anyone on the team, including a manager.
+pub check Member { pub readonly account_id: Int }
+pub check Manager { pub readonly member: Member }
+
+pub Member is verbs.Caller<Bearer> {
+  checks = ["token"]
+  fn admit(take by: SignedIn<Bearer>, _: (), edit tx: Tx) -> Member { still_member(edit tx, by.id) }
+}
+
+pub Manager is verbs.Caller<Bearer> {
+  checks = ["token"]
+  fn admit(take by: Staff<Bearer>, _: (), edit tx: Tx) -> Manager {
+    Manager { member: still_member(edit tx, by.id) }
+  }
+}
+
+// `sign_in` runs before a request's body has arrived, and the token may have ended since. This runs
+// in the handler's own transaction.
+fn still_member(edit tx: Tx, bearer: Bearer) -> Member {
+  if bearer.token_hash is some(hash) {
+    owner = tx.one<Int>("select id from {Accounts.rows()} where token_hash = {hash}")
+    if owner != bearer.account_id { fail error.new(401, code: "token_revoked") }
+  }
+
+  Member { account_id: bearer.account_id }
 }
 
 // ## Tables

@@ -10,7 +10,7 @@ import server/verbs { Verbs }
 import ./access { Accounts, Manager, Member, Role }
 import ./inputs { Line, Paging }
 
-pub fn add_routes(edit router: http.Router<Text>) {
+pub fn add_routes(edit router: http.Router<access.Bearer>) {
   router.change("POST /accounts", add_account)
   router.read("GET /accounts", list_accounts)
 

@@ -10,7 +10,7 @@ import server/verbs { Verbs }
 import ./access { Companies, Member }
 import ./inputs { Line, Paging }
 
-pub fn add_routes(edit router: http.Router<Text>) {
+pub fn add_routes(edit router: http.Router<access.Bearer>) {
   router.change("POST /companies", add_company)
   router.read("GET /companies", list_companies)
   router.query("GET /companies/:id", show_company)

@@ -16,7 +16,7 @@ import ./inputs { Line, Paging }
 import ./people
 import ./values { Value }
 
-pub fn add_routes(edit router: http.Router<Text>) {
+pub fn add_routes(edit router: http.Router<access.Bearer>) {
   router.change_then("POST /contacts", add_contact, created_page)
   router.query("GET /contacts", list_contacts)
   router.query("GET /contacts/:id", show_page)
@@ -62,7 +62,7 @@ pub fn updated_page(member: Member, edit tx: Tx, id: Id<Contacts>) -> ContactPag
 }
 
 pub fn page_for_manager(manager: Manager, edit tx: Tx, id: Id<Contacts>) -> ContactPage? {
-  show_page(http.caller_of_staff(manager), edit tx, id)
+  show_page(manager.member, edit tx, id)
 }
 
 // ## The list

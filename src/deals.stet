@@ -12,7 +12,7 @@ import ./companies
 import ./inputs { Line, Paging }
 import ./people
 
-pub fn add_routes(edit router: http.Router<Text>) {
+pub fn add_routes(edit router: http.Router<access.Bearer>) {
   router.change("POST /contacts/:id/deals", add_deal)
   router.read("GET /deals", list_deals)
   router.query("GET /deals/:id", show_deal)
@@ -64,7 +64,7 @@ fn add_deal(member: Member, edit tx: Tx, id: Id<Contacts>, terms: Terms) -> Crea
     insert into {access.deals(member)}
       (contact_id, title, amount_cents, stage, company_id, added_by, added_at)
     values ({person}, {terms.title}, {terms.amount_cents}, {terms.stage}, {terms.company_id},
-      {access.account_id(member)}, now())
+      {member.account_id}, now())
     returning id
     """))
   Created(show_deal(member, edit tx, added))

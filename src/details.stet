@@ -160,7 +160,7 @@ fn Details.new_values(
 
 pub fn save(edit tx: Tx, member: Member, contact_id: Id<Contacts>, details: Details) {
   home = settings.Given<Home>.get()
-  rows = details.new_values(contact_id, access.account_id(member), home, Clock.now())
+  rows = details.new_values(contact_id, member.account_id, home, Clock.now())
   if details.company_id is some(id) { companies.check_exists(edit tx, member, id) }
   _ = tx.insert_all(access.values(member), rows)
 }

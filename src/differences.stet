@@ -11,7 +11,7 @@ import ./inputs { Paging }
 import ./marks { Mark }
 import ./people
 
-pub fn add_routes(edit router: http.Router<Text>) {
+pub fn add_routes(edit router: http.Router<access.Bearer>) {
   router.change("PUT /contacts/:id/different-from/:other_id", mark_different)
   router.query("GET /contacts/:id/different-from", list_different)
 }
@@ -24,7 +24,7 @@ fn mark_different(member: Member, edit tx: Tx, id: Id<Contacts>, other_id: Id<Co
   tx.execute("""
     insert into {access.differences(member)} (first_id, second_id, marked_by, marked_at)
     values ({min(id.value, other_id.value)}, {max(id.value, other_id.value)},
-      {access.account_id(member)}, now())
+      {member.account_id}, now())
     on conflict (first_id, second_id) do nothing
     """)
 }

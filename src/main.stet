@@ -29,7 +29,7 @@ claim never uses access.contacts_to_merge except [merges.merge]
 claim never uses access.contacts_to_opt_in except [mailing.opt_back_in]
 claim never uses access.contacts_to_write except [contacts.add_contact, mailing.opt_out]
 
-fn add_routes(edit router: http.Router<Text>) {
+fn add_routes(edit router: http.Router<access.Bearer>) {
   // Only the health check runs for someone who isn't signed in.
   claim before http.Router.adds(_, route, _) {
     route.entry is :credential | :staff or route.text == "GET /healthz"

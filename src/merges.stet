@@ -14,7 +14,7 @@ import ./access { Contacts, Manager, Member }
 import ./contacts { Changed }
 import ./differences
 
-pub fn add_routes(edit router: http.Router<Text>) {
+pub fn add_routes(edit router: http.Router<access.Bearer>) {
   router.change_then("POST /contacts/:id/merge", merge, contacts.page_for_manager)
 }
 
@@ -36,7 +36,7 @@ fn merge(manager: Manager, edit tx: Tx, id: Id<Contacts>, sent: Duplicates) -> C
 
   error.check(not sent.duplicate_ids.is_empty(), "name at least one duplicate")
   error.check(not sent.duplicate_ids.has(id.value), "a contact can't be its own duplicate")
-  member = http.caller_of_staff(manager)
+  member = manager.member
   group = [id.value] + sent.duplicate_ids
   check_current(edit tx, member, group)
   differences.check_none_among(edit tx, member, group)
@@ -44,7 +44,7 @@ fn merge(manager: Manager, edit tx: Tx, id: Id<Contacts>, sent: Duplicates) -> C
   tx.execute("""
     update {access.contacts_to_merge(manager)}
     set merged_into = {id}, merged_at = coalesce(merged_at, now()),
-      merged_by = coalesce(merged_by, {access.account_id(member)})
+      merged_by = coalesce(merged_by, {member.account_id})
     where survivor_id = any({sent.duplicate_ids})
     """)
   contacts.changed(id)

@@ -11,7 +11,7 @@ import ./access { Contacts, Member, Notes }
 import ./inputs { Paging }
 import ./people
 
-pub fn add_routes(edit router: http.Router<Text>) {
+pub fn add_routes(edit router: http.Router<access.Bearer>) {
   router.change("POST /contacts/:id/notes", add_note)
   router.query("GET /contacts/:id/notes", list_notes)
 }
@@ -33,7 +33,7 @@ fn add_note(member: Member, edit tx: Tx, id: Id<Contacts>, new: NewNote) -> Crea
   person = people.find(edit tx, member, id)
   added = tx.execute_one<Note>("""
     insert into {access.notes(member)} (contact_id, text, added_by, added_at)
-    values ({person}, {new.text}, {access.account_id(member)}, now()) returning *
+    values ({person}, {new.text}, {member.account_id}, now()) returning *
     """)
   Created(row.required(added))
 }

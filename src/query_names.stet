@@ -4,6 +4,7 @@ import error
 import format
 import url
 import server/http
+import ./access { Bearer }
 import ./companies
 import ./contacts
 import ./deals
@@ -38,8 +39,12 @@ fn check_query(request: http.Request, pattern: Str) {
 
 pub data KnownNamesOnly {}
 
-pub KnownNamesOnly is http.Order<Text> {
-  fn answer(self, edit arrived: http.Arrived<Text>, steps: http.OrderSteps<Text>) -> http.Response {
+pub KnownNamesOnly is http.Order<Bearer> {
+  fn answer(
+    self,
+    edit arrived: http.Arrived<Bearer>,
+    steps: http.OrderSteps<Bearer>,
+  ) -> http.Response {
     arrived.require_path()
     route = arrived.require_route()
     arrived.require_caller()

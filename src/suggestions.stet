@@ -14,7 +14,7 @@ import ./inputs { Paging }
 import ./people
 import ./values { Field }
 
-pub fn add_routes(edit router: http.Router<Text>) {
+pub fn add_routes(edit router: http.Router<access.Bearer>) {
   router.read("GET /duplicates", list_pairs)
   router.query("GET /contacts/:id/duplicates", list_for_contact)
 }

@@ -75,3 +75,10 @@ test "a request in flight neither reads nor writes once its token is revoked or 
     expect admin().get("/contacts/1").body == before
   })
 }
+
+test "revoking the admin's token isn't reported as done while that token still works" {
+  with_server(() => {
+    is_revoked = hire("meg", "manager").delete("/accounts/1/token").status() == 204
+    expect admin().get("/accounts").status() == if is_revoked { 401 } else { 200 }
+  })
+}

@@ -82,3 +82,41 @@ test "revoking the admin's token isn't reported as done while that token still w
     expect admin().get("/accounts").status() == if is_revoked { 401 } else { 200 }
   })
 }
+
+type AccountId = Int where 1 <= it <= 3
+data TokenChange { account: AccountId, is_revoked: Bool }
+type TokenChanges = List<TokenChange> where it.size <= 6
+data Holder { account: Int, client: TestClient, is_current: Bool = true }
+
+test "only an account's latest token works, whatever was replaced or revoked" (
+  changes: TokenChanges,
+) {
+  with_server(() => {
+    var holders: List<Holder> = [
+      Holder { account: 1, client: admin() },
+      Holder { account: 2, client: hire("ann") },
+      Holder { account: 3, client: hire("meg", "manager") },
+    ]
+    boss = hire("boss", "manager")
+    for change in changes {
+      method = if change.is_revoked { "DELETE" } else { "POST" }
+      reply = boss.call(method, "/accounts/{change.account}/token", "")
+      if reply.status() < 300 {
+        for edit holder in holders {
+          if holder.account == change.account { holder.is_current = false }
+        }
+      } else {
+        expect change.account == 1 and reply.status() == 409
+      }
+
+      if reply.status() == 201 {
+        client = team.with_token("holder {holders.size}", reply.text_at("token"))
+        holders.push(Holder { account: change.account, client })
+      }
+
+      for holder in holders {
+        expect holder.client.get("/accounts").status() == if holder.is_current { 200 } else { 401 }
+      }
+    }
+  })
+}

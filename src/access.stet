@@ -24,7 +24,7 @@ pub Role is Row
 pub type Bearer { account_id: Int, token_hash: [u8; 32]? }
 
 // The first migration adds this account, which is a manager's.
-const admin_id = 1
+pub const admin_id = 1
 
 data TokenOwner is Row { id: Int, role: Role }
 

@@ -1,4 +1,5 @@
 // The sales team. Managers add its accounts, and hand out their tokens.
+import error
 import json { Json }
 import sql { Row }
 import server/auth
@@ -36,13 +37,20 @@ fn list_accounts(member: Member, paging: Paging) -> Page<Account> {
 // The account's last token stops working.
 fn replace_token(manager: Manager, edit tx: Tx, id: Id<Accounts>) -> http.Response {
   token = auth.new_token()
-  accounts = access.accounts_to_manage(manager)
-  tx.must_change("update {accounts} set token_hash = {token.hash} where id = {id}")
+  set_token(edit tx, manager, id, token.hash)
   http.json_with_token(201, "token", token)
 }
 
 // The account stays, since the book says who added what.
 fn revoke_token(manager: Manager, edit tx: Tx, id: Id<Accounts>) {
+  set_token(edit tx, manager, id, none)
+}
+
+fn set_token(edit tx: Tx, manager: Manager, id: Id<Accounts>, hash: [u8; 32]?) {
+  if id.value == access.admin_id {
+    fail error.conflict("to change the admin's token, set ADMIN_TOKEN", code: "token_is_a_setting")
+  }
+
   accounts = access.accounts_to_manage(manager)
-  tx.must_change("update {accounts} set token_hash = null where id = {id}")
+  tx.must_change("update {accounts} set token_hash = {hash} where id = {id}")
 }

@@ -175,5 +175,14 @@ pub Migrations is db.Schema {
         """,
     ),
     db_rules.on_update("value_is_final_again", "field_value", "false"),
+    // A stored token for the admin would outlast a change of ADMIN_TOKEN.
+    db.step(
+      "admin_has_no_stored_token",
+      """
+        update account set token_hash = null where id = 1;
+        alter table account add constraint admin_has_no_stored_token
+          check (id <> 1 or token_hash is null)
+        """,
+    ),
   ]
 }

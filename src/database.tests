@@ -166,3 +166,15 @@ test "a name that was stored with a middle initial in another alphabet gets toda
     expect keys.all(key => match_keys.of_name(key) == key)
   })
 }
+
+test "a token that was stored for the admin stops working, and others don't" {
+  old_tokens: Sql = """
+    update account set token_hash = sha256('a second admin token') where id = 1;
+    insert into account (name, role, token_hash) values ('Ann', 'rep', sha256('the token of a rep'))
+    """
+  with_old_rows([old_tokens], () => {
+    expect team.with_token("eve", "a second admin token").get("/accounts").status() == 401
+    expect team.with_token("ann", "the token of a rep").get("/accounts").status() == 200
+    expect is_refused_by("admin_has_no_stored", "update account set token_hash = 'x' where id = 1")
+  })
+}

@@ -124,6 +124,19 @@ def largest_merge():
     assert len(call("GET", "/contacts?search=diaz")["items"]) == 1
 
 
+def long_history():
+    """One person has been imported over and over, and everyone else still has to be mailed."""
+    busy, quiet = add_contact(name="Bo Busy"), add_contact(name="Cy Quiet")
+    sql(f"""
+        insert into field_value (contact_id, field, text, source, trust, collected_at, added_by)
+          select {busy}, 'title', rpad(n::text, 300), 'web_form', 'imported', now() - n * interval '1s', 1
+          from generate_series(1, 400000) n;
+        analyze field_value;
+        """)
+    listed = {card["id"]: card for card in call("GET", "/contacts?opted_out=false")["items"]}
+    assert quiet in listed and listed[busy]["title"]["text"].strip() == "1"
+
+
 servers = []
 try:
     for port in PORTS:
@@ -131,7 +144,7 @@ try:
         servers.append(subprocess.Popen([os.environ["PROGRAM"]], env=settings))
     for port in PORTS:
         wait_until_up(port)
-    for check in (race, largest_texts, largest_merge):
+    for check in (race, largest_texts, largest_merge, long_history):
         started = time.monotonic()
         check()
         print(f"{check.__name__}: {time.monotonic() - started:.1f} s")

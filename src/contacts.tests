@@ -1,3 +1,4 @@
+import json
 import keys
 import server/scenarios { wait }
 import server/test_db
@@ -138,5 +139,40 @@ test "a contact whose only value was removed still has a page" {
     _ = team.add_contact(ann, `"name":"Pat"`)
     expect ann.delete("/contacts/1/values/1").status() == 204
     expect ann.get("/contacts/1").json_at("name") == "null"
+  })
+}
+
+type Day = Int where 1 <= it <= 9
+data Run { day: Day, is_confirmed: Bool, is_title: Bool, is_long: Bool }
+type Runs = List<Run> where it.size <= 5
+
+// The model's histories never give one field more than a few values.
+test "the best value shows, however many others were entered before or after it" (runs: Runs) {
+  with_server(() => {
+    admin = team.admin()
+    for _ in 0..2 { _ = team.add_contact(admin, `"email":"pat@acme.com"`) }
+    var entered = List<(Run, Text)>()
+    for at, run in runs {
+      field = if run.is_title { "title" } else { "name" }
+      for _ in 0..(if run.is_long { 22 } else { 1 }) {
+        text = "value {entered.size}"
+        body = json.object()
+          .text("source", if run.is_confirmed { "phone_call" } else { "web_form" })
+          .text("collected_at", "2027-01-0{run.day}T00:00:00Z")
+          .text(field, text)
+          .finish()
+        expect admin.post("/contacts/{1 + at % 2}/values", body).status() == 200
+        entered.push((run, text))
+      }
+    }
+
+    page = team.merge(admin, 1, [2])
+    expect page.int_at("email.id") == 2
+    for (field, is_title) in [("title", true), ("name", false)] {
+      ranked = entered
+        .filter(((run, _)) => run.is_title == is_title)
+        .sorted_by(((run, _)) => (run.is_confirmed, run.day))
+      if ranked.last() is some((_, best)) { expect page.text_at("{field}.text") == best }
+    }
   })
 }

@@ -125,16 +125,24 @@ def largest_merge():
 
 
 def long_history():
-    """One person has been imported over and over, and everyone else still has to be mailed."""
+    """However much piles up on one person, the lists that everyone shares go on working."""
     busy, quiet = add_contact(name="Bo Busy"), add_contact(name="Cy Quiet")
     sql(f"""
         insert into field_value (contact_id, field, text, source, trust, collected_at, added_by)
           select {busy}, 'title', rpad(n::text, 300), 'web_form', 'imported', now() - n * interval '1s', 1
           from generate_series(1, 400000) n;
-        analyze field_value;
+        insert into deal (contact_id, title, amount_cents, stage, added_by, added_at)
+          select {busy}, repeat('t', 300), 1, 'open', 1, now() from generate_series(1, 200000);
+        insert into note (contact_id, text, added_by, added_at)
+          select {busy}, repeat('n', 1500), 1, now() from generate_series(1, 200000);
+        analyze field_value, deal, note;
         """)
-    listed = {card["id"]: card for card in call("GET", "/contacts?opted_out=false")["items"]}
-    assert quiet in listed and listed[busy]["title"]["text"].strip() == "1"
+    for query in ["", "?opted_out=false", "?search=u"]:
+        listed = {card["id"]: card for card in call("GET", f"/contacts{query}")["items"]}
+        assert quiet in listed and listed[busy]["title"]["text"].strip() == "1"
+    for path in ["/deals", f"/contacts/{busy}/values", f"/contacts/{busy}/notes"]:
+        assert len(call("GET", path)["items"]) == 100
+    assert call("GET", f"/contacts/{busy}/duplicates")["items"] == []
 
 
 servers = []

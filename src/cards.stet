@@ -19,7 +19,7 @@ pub data Card {
 
 pub Card is Json { writes_null = true }
 
-// `id` is the survivor's, and `known` has every value from any of the records.
+// `id` is the survivor's, and `known` has the values to weigh, from any of the records.
 pub fn Card.of(id: Int, records: [Record], known: [Value]) -> Card {
   // Each field is weighed by itself, so they may all come from different places.
   claim result.name == values.surviving(known, :name)

@@ -29,11 +29,21 @@ pub fn values_of(member: Member, persons: [Int]) -> sql.Rows<PersonsValue> {
     """
 }
 
+// A person's history has no limit, and one long one mustn't stop a list that everyone reads. So a
+// card only weighs this many of the newest values of each field and trust. No older one could win.
+const max_contenders = 20
+
 // Returns a card for each of these survivors, in the same order.
 pub fn cards_of(edit tx: Tx, member: Member, persons: [Int]) -> List<Card> {
   records = tx.all<PersonsRecord>(
     "select * from {access.contacts(member)} where survivor_id = any({persons}) order by id"
   )
-  known = tx.all<PersonsValue>("select * from {values_of(member, persons)} v")
+  known = tx.all<PersonsValue>("""
+    select * from (
+      select *, row_number() over (
+        partition by survivor_id, field, trust order by collected_at desc, id desc) as place
+      from {values_of(member, persons)} v) ranked
+    where place <= {max_contenders}
+    """)
   cards.of_persons(persons, records, known)
 }

@@ -101,6 +101,21 @@ def sql(statements):
                    input=statements, text=True, check=True)
 
 
+def slow_suggestions():
+    """Callers who are waiting for suggestions don't hold up an opt-out."""
+    contact, port = add_contact(name="Di Ray"), PORTS[0]
+    with ThreadPoolExecutor(33) as callers:
+        # A large book takes seconds to look through. A lock does the same to a small one.
+        lock = callers.submit(sql, "begin; lock table difference; select pg_sleep(8); commit")
+        time.sleep(1)
+        lists = [callers.submit(send, "GET", "/duplicates", port=port) for _ in range(32)]
+        time.sleep(1)
+        assert send("PUT", f"/contacts/{contact}/opt-out", port=port)[0] == 204
+        assert not lock.done() and not any(reply.done() for reply in lists), "the opt-out had to wait"
+        lock.result()
+        assert [reply.result()[0] for reply in lists] == [200] * 32
+
+
 def largest_merge():
     """Merges as many contacts as a request can name, each with a value and a deal."""
     first, last = 10_000, 20_899
@@ -152,7 +167,7 @@ try:
         servers.append(subprocess.Popen([os.environ["PROGRAM"]], env=settings))
     for port in PORTS:
         wait_until_up(port)
-    for check in (race, largest_texts, largest_merge, long_history):
+    for check in (race, largest_texts, slow_suggestions, largest_merge, long_history):
         started = time.monotonic()
         check()
         print(f"{check.__name__}: {time.monotonic() - started:.1f} s")

@@ -71,12 +71,17 @@ fn last_pair(cursor: Str) -> (Int, Int)? {
 fn list_pairs(member: Member, filter: Filter, paging: PairPaging) -> Page<Pair> {
   compared = if filter.field.is_empty() { Field.all[..] } else { filter.field[..] }
   (first, second) = error.check_field("after", last_pair(paging.after), "isn't a page's `next`")
-  var items = db.all<Pair>("""
+  statement: sql.Statement<Pair> = """
     select * from {pairs(member, compared)} pair
     where contact_id < other_id
       and contact_id >= {first} and (contact_id, other_id) > ({first}, {second})
     order by contact_id, other_id limit {paging.limit + 1}
-    """)
+    """
+
+  // This may look through the whole book. `each_batch` makes it a long read, and those only get a
+  // quarter of the connections.
+  var items = List<Pair>()
+  db.each_batch<Pair>(statement, batch => items.append(batch))
   if items.size <= paging.limit { return Page { items, next: none } }
 
   items.truncate(paging.limit)

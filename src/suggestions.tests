@@ -65,3 +65,11 @@ test "a number with no country code is read as one in the team's country" {
     expect suggested("/duplicates") == ["1 2 phone 2"]
   })
 }
+
+test "asking for duplicates by company doesn't answer that there are none" {
+  with_server(() => {
+    _ = admin().post("/companies", `{"name":"Acme"}`)
+    for _ in 0..2 { _ = add_contact(admin(), `"name":"Pat","company_id":1`) }
+    expect admin().get("/duplicates?field=company").status() == 400
+  })
+}

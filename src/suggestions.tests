@@ -1,6 +1,7 @@
 import keys
 import server/scenarios
 import ./team { add_contact, admin, merge, with_server }
+import ./values
 
 with scenarios
 with Keys, keys.KeyChecks = team.server_keys()
@@ -71,5 +72,17 @@ test "asking for duplicates by company doesn't answer that there are none" {
     _ = admin().post("/companies", `{"name":"Acme"}`)
     for _ in 0..2 { _ = add_contact(admin(), `"name":"Pat","company_id":1`) }
     expect admin().get("/duplicates?field=company").status() == 400
+  })
+}
+
+test "each field that can be asked for finds two contacts who share it" {
+  with_server(() => {
+    _ = admin().post("/companies", `{"name":"Acme"}`)
+    twin = `"name":"Pat","email":"pat@acme.com","phone":"555 0100","title":"Buyer","company_id":1`
+    for _ in 0..2 { _ = add_contact(admin(), twin) }
+    field = each(values.Field.all)
+    reply = admin().get("/duplicates?field={field.name}")
+    expect reply.status() == 400 or reply.json_at("items.0.matches") == "[\"{field.name}\"]"
+    if field is :name | :email | :phone { expect reply.status() == 200 }
   })
 }

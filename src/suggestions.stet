@@ -19,13 +19,17 @@ pub fn add_routes(edit router: http.Router<access.Bearer>) {
   router.query("GET /contacts/:id/duplicates", list_for_contact)
 }
 
+// The fields that have a match key.
+pub type Compared = name | email | phone
+pub Compared is Row
+
 // An email scores 4, a phone 2 and a name 1. An email is usually one person's, while colleagues
 // share phones and strangers share names.
 data Pair is Json, Row { contact_id: Int, other_id: Int, matches: List<Field>, score: Int }
 
 // Has each pair both ways around. The lateral join lets a page stop once it's full, without working
 // out every pair in the book.
-fn pairs(member: Member, compared: [Field]) -> sql.Rows<Pair> {
+fn pairs(member: Member, compared: [Compared]) -> sql.Rows<Pair> {
   (contacts, values) = (access.contacts(member), access.values(member))
   marks = differences.all_marks(member)
   """
@@ -54,7 +58,7 @@ fn pairs(member: Member, compared: [Field]) -> sql.Rows<Pair> {
 
 // `?field=email&field=phone` compares only those. A filter on the score would be far slower, since
 // it would have to work out every pair who share a switchboard, only to drop them.
-pub data Filter is http.Query { field: List<Field> = [] }
+pub data Filter is http.Query { field: List<Compared> = [] }
 
 // This list does its own paging. The library's compares both ids at once, so Postgres would work
 // out all the earlier pairs again for each page.
@@ -69,7 +73,7 @@ fn last_pair(cursor: Str) -> (Int, Int)? {
 }
 
 fn list_pairs(member: Member, filter: Filter, paging: PairPaging) -> Page<Pair> {
-  compared = if filter.field.is_empty() { Field.all[..] } else { filter.field[..] }
+  compared = if filter.field.is_empty() { Compared.all[..] } else { filter.field[..] }
   (first, second) = error.check_field("after", last_pair(paging.after), "isn't a page's `next`")
   statement: sql.Statement<Pair> = """
     select * from {pairs(member, compared)} pair
@@ -91,6 +95,6 @@ fn list_pairs(member: Member, filter: Filter, paging: PairPaging) -> Page<Pair> 
 }
 
 fn list_for_contact(member: Member, edit tx: Tx, id: Id<Contacts>, paging: Paging) -> Page<Pair> {
-  rows = pairs(member, Field.all).where("contact_id = {people.find(edit tx, member, id)}")
+  rows = pairs(member, Compared.all).where("contact_id = {people.find(edit tx, member, id)}")
   tx.page<Pair>(rows, "score desc, other_id desc", paging.page())
 }

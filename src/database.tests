@@ -178,3 +178,16 @@ test "a token that was stored for the admin stops working, and others don't" {
     expect is_refused_by("admin_has_no_stored", "update account set token_hash = 'x' where id = 1")
   })
 }
+
+test "a name that was stored with a Coptic capital matches the same name today" {
+  old_name: Sql = """
+    insert into contact default values;
+    insert into field_value
+      (contact_id, field, text, match_key, source, trust, collected_at, added_by)
+    values (1, 'name', 'Ϣenouda Aziz', 'aziz Ϣenouda', 'other', 'imported', now(), 1)
+    """
+  with_old_rows([old_name], () => {
+    new = add_contact(admin(), `"name":"Ϣenouda Aziz"`)
+    expect admin().get("/contacts/{new}/duplicates").int_at("items.size") == 1
+  })
+}

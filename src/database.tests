@@ -191,3 +191,23 @@ test "a name that was stored with a Coptic capital matches the same name today" 
     expect admin().get("/contacts/{new}/duplicates").int_at("items.size") == 1
   })
 }
+
+test "whatever key a name was stored with, it has today's once the server has started" {
+  old_values: Sql = """
+    insert into contact default values;
+    insert into field_value
+      (contact_id, field, text, match_key, source, trust, collected_at, added_by)
+    select 1, field, text, key, 'other', 'imported', now(), 1
+    from generate_series(1, 150), unnest(array['name', 'title']) field,
+      unnest(array['Pat Lee', 'ᏣᎳᎩ Ross', 'Ali ٣ Hassan', 'Anna Æ. Berg', '?']) text,
+      unnest(array['lee pat', 'ali hassan ٣', null]) key
+    """
+  with_old_rows([old_values], () => {
+    names = test_db.rows("select text, match_key from field_value where field = 'name'")
+    expect names.size == 2_250
+    for row in names { expect row[1] == match_keys.of_name(row[0] else "") }
+    expect test_db.rows(
+      "select id from field_value where field = 'title' and match_key = 'lee pat'"
+    ).size == 750
+  })
+}

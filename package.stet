@@ -12,6 +12,8 @@ limits src/main.stet
   only src/merges may use src/access.contacts_to_merge
   only src/deals may use src/access.deals
   only src/notes may use src/access.notes
+  only src/rekeying may use src/access.names_to_rekey
+  only src/main may use src/rekeying.stet
   nobody may use db.unchecked
 
   // These callers are only checked as a request's headers arrive, so a revoked token can outlast

@@ -117,6 +117,11 @@ Values is tables.Shared { name = "field_value" }
 
 pub fn values(_: Member) -> sql.Writable<Values, sql.Everyone> { Values.rows() }
 
+// For startup, when there's no caller.
+pub fn names_to_rekey() -> sql.Writable<Values, sql.Everyone> {
+  Values.rows().where("field = 'name'")
+}
+
 pub type Differences {}
 Differences is tables.Shared { name = "difference" }
 

@@ -184,5 +184,17 @@ pub Migrations is db.Schema {
           check (id <> 1 or token_hash is null)
         """,
     ),
+    // Only a name's key may change, which src/rekeying keeps up to date.
+    db_rules.on_update(
+      "value_is_final_but_for_name_key",
+      "field_value",
+      """
+        old.field = 'name' and new.field = old.field and new.id = old.id
+          and new.contact_id = old.contact_id and new.text = old.text and new.source = old.source
+          and new.trust = old.trust and new.collected_at = old.collected_at
+          and new.added_by = old.added_by
+        """,
+    ),
+    db_rules.drop("value_is_final_again"),
   ]
 }

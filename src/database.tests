@@ -112,6 +112,26 @@ test "a merge can't drop a duplicate's opt-out in a second statement" {
   })
 }
 
+test "no part of a name can be edited but its key" {
+  with_merged_pair(() => {
+    _ = team.hire("ann")
+    for statement in edits_of_a_name() { expect is_refused_by("value_is_final", statement) }
+  })
+}
+
+fn edits_of_a_name() -> List<sql.Statement> {
+  [
+    "update field_value set id = id + 10",
+    "update field_value set contact_id = 1",
+    "update field_value set field = 'title'",
+    "update field_value set text = 'Al'",
+    "update field_value set source = 'other'",
+    "update field_value set trust = 'confirmed'",
+    "update field_value set collected_at = collected_at - interval '1 day'",
+    "update field_value set added_by = 2",
+  ]
+}
+
 test "a company can't be renamed or deleted" {
   with_server(() => {
     _ = admin().post("/companies", `{"name":"Acme"}`)

@@ -22,6 +22,7 @@ import ./match_keys
 import ./merges
 import ./notes
 import ./query_names
+import ./rekeying
 import ./suggestions
 
 // Only these four handlers write to a contact's row, whatever routes are added.
@@ -75,6 +76,7 @@ pub fn main() {
   // handler has checked is still true when it commits.
   var opened = db.open_from_settings(db.all_serializable())
   opened.migrate<database.Migrations>()
+  with Db = opened { rekeying.update_name_keys() }
 
   // Up to four cores serve requests. They share what's created above, and the database's
   // connections.

@@ -1,7 +1,8 @@
 // Normal forms of names, emails and phones. Two values with the same key probably belong to one
 // person. A key is only used to suggest duplicates, and the book shows each value as it was typed.
 //
-// Keys are stored. A change to one needs a migration, or old values stop matching new ones.
+// Keys are stored. Those of names are worked out again at each start. A change to an email's or a
+// phone's needs a migration, or old values stop matching new ones.
 import text_search
 import unicode
 import server/account

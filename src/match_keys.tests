@@ -213,3 +213,16 @@ test "what isn't a phone number has no key" {
 test "any text can be given, and no key is empty" (text: Text, home: CountryCode) {
   expect of_name(text) != "" and of_email(text) != "" and of_phone(text, home) != ""
 }
+
+test "an initial that's spelled out as two letters, or is in another script, is still ignored" {
+  (full, short) = each(
+    ("Anna Æ. Berg", "Anna Berg"),
+    ("ნინო გ. ბერიძე", "ნინო ბერიძე"),
+    ("राम क. शर्मा", "राम शर्मा"),
+  )
+  expect of_name(full) is some(key) and of_name(short) == key
+}
+
+test "an accent that's typed for an apostrophe joins as one does" {
+  expect of_name(each("Pat O´Brien", "Pat O`Brien")) == of_name("Pat O'Brien")
+}

@@ -226,3 +226,36 @@ test "an initial that's spelled out as two letters, or is in another script, is 
 test "an accent that's typed for an apostrophe joins as one does" {
   expect of_name(each("Pat O´Brien", "Pat O`Brien")) == of_name("Pat O'Brien")
 }
+
+const alphabets: List<unicode.Script> = [
+  :latin,
+  :greek,
+  :cyrillic,
+  :armenian,
+  :georgian,
+  :hebrew,
+  :arabic,
+  :devanagari,
+  :bengali,
+  :tamil,
+  :thai,
+  :ethiopic,
+  :cherokee,
+  :coptic,
+]
+
+test "every letter of an alphabet is an initial, and no Chinese, Japanese or Korean character is" {
+  for code in 0..0x3_0000 {
+    c = Char.of(u32(code)) else continue
+    if not unicode.is_letter(c) or unicode.is_default_ignorable(c) { continue }
+    if unicode.nfkc("{c}").char_count() > 1 { continue }  // It stands for several, as ﬁ does.
+    if alphabets.has(unicode.script(c)) { expect of_name("Anna {c}. Berg") == "anna berg" }
+    if unicode.script(c) is :han | :hiragana | :katakana | :hangul {
+      expect of_name("Anna {c} Berg") != "anna berg"
+    }
+  }
+}
+
+test "every mark that's typed for an apostrophe joins its two sides" {
+  for mark in "'’‘ʼʻ′´`＇\u{ff40}".chars { expect of_name("Pat O{mark}Brien") == "obrien pat" }
+}

@@ -17,29 +17,35 @@ const max_key_bytes = 1_000
 // Ignores case, accents, punctuation, honorifics, middle initials and the order of the words.
 // Returns none if that leaves nothing, since two such names say nothing about each other.
 pub fn of_name(name: Str) -> Text? {
-  var words = words_of(name).filter(word => not honorifics.has(word))
+  var words = words_of(name).filter(word => not honorifics.has(text_search.fold(word)))
 
   // "J. Smith" keeps its initial, or it would match every other Smith's.
   if words.count(word => not is_initial(word)) >= 2 { words.retain(word => not is_initial(word)) }
 
   if words.is_empty() { return none }
-  words.sorted().join(" ").first_bytes(max_key_bytes)
+  words.map(word => text_search.fold(word)).sorted().join(" ").first_bytes(max_key_bytes)
 }
 
-// One letter of an alphabet, from Latin to Arabic. One Chinese or Korean character is a whole name.
-fn is_initial(word: Str) -> Bool {
-  word.char_list() is [letter] and unicode.is_letter(letter) and Int(letter) < 0x700
+// Folding takes a letter's accents away, but it also spells "æ" out as "ae".
+fn is_initial(word: Str) -> Bool { is_one_letter(word) or is_one_letter(text_search.fold(word)) }
+
+// One Chinese, Japanese or Korean character is a whole name.
+fn is_one_letter(word: Str) -> Bool {
+  word.char_list() is [letter]
+    and unicode.is_letter(letter)
+    and unicode.script(letter) is not :han | :hiragana | :katakana | :hangul
 }
 
+// Returns them in lower case, since `fold` leaves the capitals of rarer scripts.
 fn words_of(name: Str) -> List<Text> {
   var plain = ""
-  lower = unicode.lower(unicode.nfkc(name))  // `fold` leaves the capitals of rarer scripts.
-  for c in text_search.fold(lower).chars {
-    if c is '\'' | '’' | 'ʼ' or unicode.is_default_ignorable(c) { continue }
+  typed = name.replace("´", "'")  // `nfkc` would make this a space and an accent.
+  for c in unicode.lower(unicode.nfkc(typed)).chars {
+    if c is '\'' | '’' | '‘' | 'ʼ' | 'ʻ' | '′' | '`' or unicode.is_default_ignorable(c) { continue }
     plain.push_char(if unicode.is_punctuation_or_symbol(c) { ' ' } else { c })
   }
 
-  unicode.words(plain).map(word => copy word)
+  unicode.words(plain).filter(word => not text_search.fold(word).is_empty()).map(word => copy word)
 }
 
 // ## Emails

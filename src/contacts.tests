@@ -147,10 +147,11 @@ data Run { day: Day, is_confirmed: Bool, is_title: Bool, is_long: Bool }
 type Runs = List<Run> where it.size <= 5
 
 // The model's histories never give one field more than a few values.
-test "the best value shows, however many others were entered before or after it" (runs: Runs) {
+fn expect_best_of(runs: [Run]) {
   with_server(() => {
     admin = team.admin()
     for _ in 0..2 { _ = team.add_contact(admin, `"email":"pat@acme.com"`) }
+    _ = team.add_contact(admin, `"name":"Al","collected_at":"2026-01-01T00:00:00Z"`, "phone_call")
     var entered = List<(Run, Text)>()
     for at, run in runs {
       field = if run.is_title { "title" } else { "name" }
@@ -168,6 +169,7 @@ test "the best value shows, however many others were entered before or after it"
 
     page = team.merge(admin, 1, [2])
     expect page.int_at("email.id") == 2
+    expect admin.get("/contacts").text_at("items.1.name.text") == "Al"
     for (field, is_title) in [("title", true), ("name", false)] {
       ranked = entered
         .filter(((run, _)) => run.is_title == is_title)
@@ -175,4 +177,19 @@ test "the best value shows, however many others were entered before or after it"
       if ranked.last() is some((_, best)) { expect page.text_at("{field}.text") == best }
     }
   })
+}
+
+test "the best value shows, however many others were entered before or after it" (runs: Runs) {
+  expect_best_of(runs)
+}
+
+test "the best value shows behind many newer imports, older values, ties or another field's" {
+  best = Run { day: 5, is_confirmed: true, is_title: false, is_long: false }
+  crowd = each(Run { ..best, day: 9, is_confirmed: false }, Run { ..best, day: 1 }, best, Run {
+    ..best,
+    day: 9,
+    is_title: true,
+  })
+
+  expect_best_of([best, Run { ..crowd, is_long: true }])
 }

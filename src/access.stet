@@ -110,7 +110,11 @@ pub Contacts is row_ids.Table {
 pub fn contacts(_: Member) -> sql.Rows<Contacts> { Contacts.rows().read_only() }
 pub fn contacts_to_write(_: Member) -> sql.Writable<Contacts, sql.Everyone> { Contacts.rows() }
 pub fn contacts_to_opt_in(_: Manager) -> sql.Writable<Contacts, sql.Everyone> { Contacts.rows() }
-pub fn contacts_to_merge(_: Manager) -> sql.Writable<Contacts, sql.Everyone> { Contacts.rows() }
+
+// The duplicates, with the contacts that were merged into them before.
+pub fn contacts_to_merge(_: Manager, duplicates: [Int]) -> sql.Writable<Contacts, sql.Everyone> {
+  Contacts.rows().where("survivor_id = any({duplicates})")
+}
 
 pub type Values {}
 Values is tables.Shared { name = "field_value" }

@@ -61,6 +61,11 @@ fn list_different(member: Member, edit tx: Tx, id: Id<Contacts>, paging: Paging)
 
 // The database would refuse such a merge too, but it couldn't say which two people are in the way.
 pub fn check_none_among(edit tx: Tx, member: Member, group: [Int]) {
+  // It only lets a group through if the proved check found no mark in the way of the whole of it.
+  claim if succeeds {
+    any marks.obstacle(checked, _) returned mark { mark is none and checked == Set.of(group) }
+  }
+
   found = tx.all<Mark>("""
     select first_id, second_id, first_survivor, second_survivor
     from {all_marks(member)} m where first_survivor = any({group}) order by first_id, second_id

@@ -27,11 +27,16 @@ fn merge(manager: Manager, edit tx: Tx, id: Id<Contacts>, sent: Duplicates) -> C
   claim never uses access.values
 
   // It's only saved once the whole group, survivor included, has passed both checks.
-  claim before access.contacts_to_merge(_) {
+  claim before access.contacts_to_merge(_, _) {
     any check_current(_, _, ids) returned _ { ids == [id.value] + sent.duplicate_ids }
       and any differences.check_none_among(_, _, ids) returned _ {
         ids == [id.value] + sent.duplicate_ids
       }
+  }
+
+  // It only asks to write to the duplicates' rows, so the survivor keeps its own opt-out.
+  claim before access.contacts_to_merge(_, duplicates) {
+    duplicates == sent.duplicate_ids and not duplicates.has(id.value)
   }
 
   error.check(not sent.duplicate_ids.is_empty(), "name at least one duplicate")
@@ -42,10 +47,9 @@ fn merge(manager: Manager, edit tx: Tx, id: Id<Contacts>, sent: Duplicates) -> C
   differences.check_none_among(edit tx, member, group)
 
   tx.execute("""
-    update {access.contacts_to_merge(manager)}
+    update {access.contacts_to_merge(manager, sent.duplicate_ids)}
     set merged_into = {id}, merged_at = coalesce(merged_at, now()),
       merged_by = coalesce(merged_by, {member.account_id})
-    where survivor_id = any({sent.duplicate_ids})
     """)
   contacts.changed(id)
 }

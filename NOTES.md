@@ -1,11 +1,18 @@
 # Notes
 
 ## Open questions
+- **Does an opt-out cover an unmerged duplicate?** Here it doesn't. If someone who opted out is added again with the same email, that address is on the mailing list until a manager merges the two. The alternative is to leave out any address that an opted-out person has, which would also drop colleagues who share one.
+- **Should revoking a manager end the tokens that they handed out?** Here it doesn't, and a manager sees every token that they make, even for someone else's account. So one who kept a copy still gets in. The alternative is to end those too, and lock out the people who were given them.
 - **What makes a value "confirmed"?** The spec names three sources, and doesn't say which are confirmed. Here a value from a phone call is confirmed, and any other is imported, unless the rep says otherwise.
 - **Does "newer" mean collected later, or typed in later?** Here it's collected later, so a box of old trade show cards doesn't replace last week's details.
 - **Can someone who opted out ask for mail again?** Here they can, but only a manager may record it.
 - **Can a mistaken merge, or a mistaken mark of "different", be taken back?** Here neither can, since the spec says "never" and has no undo.
 - **Which deals are "related" to a contact?** Here they're the deals of that contact and of every contact merged into it. A colleague's deals at the same company aren't.
+- **Must a page show every deal, however many?** Here it does, so one person's page fails past about 100,000, and a merge into them is saved but answers with an error. The alternative is to page the deals.
+- **Which countries does the team dial from?** Here Russia's 8 and Australia's 0011 aren't known, so a team there misses duplicates whose numbers are typed that way. Each such country needs its own rule.
+- **Should spaces inside a name count?** Here they do, so "O Brien" misses "O'Brien", and "王小明" misses "王 小明". The alternative is a second key without them, and more false suggestions.
+- **Should a search be as forgiving as a suggestion?** Here it only ignores case, so "jose" doesn't find "José", nor does "José" if its accent was typed as a separate character. It doesn't look at a contact's company either.
+- **Should one rep's use be limited?** Here it isn't. Any rep can add rows without limit, remove any value for good, or keep others' `GET /duplicates` waiting.
 
 ## Rules that must always hold
 1. If any merged contact had opted out of mail, the survivor is opted out too.
@@ -13,9 +20,9 @@
 3. A merge leaves the number of deals and notes unchanged, and the survivor has all of them.
 4. A confirmed value is never replaced by an imported one. Between equals, the newer one wins.
 5. A contact's page shows every related deal, and the true source of each surviving field.
-6. Only a manager merges, and nobody outside the team sees or changes the book.
+6. Only a manager merges, and nobody outside the team sees or changes the book. A token that's revoked or replaced ends at once, even for a request that's still arriving.
 7. A merged contact stays with its survivor, and so do its opt-out, deals and notes.
-8. Nobody who has opted out is on the mailing list, which is `GET /contacts?opted_out=false`.
+8. Nobody whose page says that they've opted out is on the mailing list, which is `GET /contacts?opted_out=false`.
 
 ## Other rules
 - Values are weighed in the same way without a merge, so a later import doesn't replace a confirmed value. To correct one, add another confirmed value, or remove the wrong one.
@@ -25,13 +32,13 @@
 - The `contact_id` of a value, a deal or a note is the contact that it was added to, and a merge doesn't change it. A deal's `survivor_id` is whose it is now.
 - A merge is done whole or not at all. It doesn't need to have been suggested.
 - Anyone on the team can mark two people as different, unless they're already merged.
-- Suggestions and searches use all of a person's values, including those that lost. People who are marked as different aren't suggested. A search doesn't look at a contact's company.
+- Suggestions and searches use all of a person's values, including those that lost. People who are marked as different aren't suggested.
 - A suggestion's score adds 4 for a shared email, 2 for a phone and 1 for a name.
-- Names match whatever their case, accents, punctuation, honorifics, middle initials and word order. An apostrophe joins its two sides and other punctuation parts them, so "O'Brien" matches "OBrien" and not "O Brien". Nicknames and typos don't match.
+- Names match whatever their case, accents, punctuation, honorifics, middle initials and word order. An apostrophe, or a ´ or ` typed for one, joins its two sides and other punctuation parts them, so "O'Brien" matches "OBrien" and not "O Brien". An initial is one letter of any script but Chinese, Japanese or Korean. Nicknames and typos don't match.
 - Emails match whatever their case and "+tag", and at Gmail whatever their dots.
 - Phones match in international form, and their extensions have to match too. A zero after the country code is ignored, even in Italy. The only dialing prefixes that are known are 0 and 00, and in North America 1 and 011. A number keeps the country that it was read in when it was entered.
 - An email that isn't an address is refused, and so is a phone with words in it, or with under 5 or over 18 digits.
-- A name in a query string that the route doesn't read is refused with 400, as one in a body is.
-- A name, a title, an email or a phone has up to 300 characters, and a request up to 64 KiB.
+- A name in a query string that the route doesn't read is refused with 400, as one in a body is. A route that takes no body ignores one.
+- A name, a title, an email or a phone has up to 300 characters, which can't all be spaces but may all be invisible. A request has up to 64 KiB.
 - A deal has one contact, and its amount is in cents of the team's one currency, up to 15 digits.
 - Contacts, companies, deals and notes can't be deleted, and notes and companies can't be edited. Companies aren't merged, and two may have one name.

@@ -10,7 +10,7 @@ Postgres 14 or later has to be installed.
     stet run        # serves http://127.0.0.1:8080, on a development database
     stet release    # builds it into out/, to run on the Postgres that DATABASE_URL names
 
-`ADMIN_TOKEN` signs in the first manager. `HOST` and `PORT` say where to listen. `PHONE_COUNTRY_CODE` is the country of phone numbers that don't give one, and is 1 unless it's set. Several copies can share a database.
+`ADMIN_TOKEN` signs in the first manager, and to end that token, restart with another. `HOST` and `PORT` say where to listen. `PHONE_COUNTRY_CODE` is the country of phone numbers that don't give one, and is 1 unless it's set. Several copies can share a database. At each start, the server brings the keys that it matches names by up to date.
 
 In another shell, with the same `ADMIN_TOKEN`:
 
@@ -31,7 +31,7 @@ Each needs a bearer token, apart from `GET /healthz`. Those in bold are for mana
 | Route | Takes | Does |
 |-|-|-|
 | **`POST /accounts`** | `name`, `role` (`rep` or `manager`) | Adds someone to the team |
-| **`POST`, `DELETE /accounts/:id/token`** | | Replaces or revokes their token |
+| **`POST`, `DELETE /accounts/:id/token`** | | Replaces or revokes their token. The admin's gives 409 `token_is_a_setting` |
 | `GET /accounts` | | Lists the team |
 | `POST /companies` | `name` | Adds a company |
 | `GET /companies`, `/companies/:id` | `search?` on the list | |
@@ -47,7 +47,7 @@ Each needs a bearer token, apart from `GET /healthz`. Those in bold are for mana
 | `PATCH /deals/:id` | Any of the same | Changes it |
 | `GET /deals`, `/deals/:id` | `stage?`, `company_id?` on the list | |
 | `POST`, `GET /contacts/:id/notes` | `text` to add one | Adds a note, or lists them newest first |
-| `GET /duplicates` | `field?`, any number of times, to compare only those | Lists pairs who share an `email`, a `phone` or a `name` |
+| `GET /duplicates` | `field?`, any number of times, to compare only those of the three | Lists pairs who share an `email`, a `phone` or a `name` |
 | `GET /contacts/:id/duplicates` | | The same for one person, likeliest first |
 | `PUT /contacts/:id/different-from/:other_id` | | Marks two people as different, for good |
 | `GET /contacts/:id/different-from` | | Lists who they've been marked different from |
@@ -59,35 +59,38 @@ A list returns up to 100 `items`, or `limit`. If there are more, pass its `next`
 
 ## What keeps the rules
 
-A merge only points the duplicates' rows at the survivor. Values, deals, notes, opt-outs and marks stay where they were added, and a page reads all of a person's rows.
+A merge only points the duplicates' rows at the survivor. Values, deals, notes, opt-outs and marks stay where they were added, and a page draws on all of a person's rows. Of each field's values, it reads the newest 20 confirmed ones and the newest 20 imported ones.
 
 **Proved of the code that weighs and gathers rows:**
-- Each field shows one of the person's own values, with its source. A confirmed one beats any imported one, and between equals the newest wins. The order of the values doesn't matter.
+- Each field shows one of the person's own values, with its source. Of those that were read, a confirmed one beats any imported one, and between equals the newest wins. The order of the values doesn't matter.
 - A person's fields and opt-out come from all of their rows that were read, and from nobody else's. They're opted out exactly when one of those contacts is.
 - If a rep's details are accepted, each field becomes a row with its text, and with the source, trust and date that were sent or their defaults. That date is never in the future.
 - The check before a merge only refuses a group that has both sides of a mark. A merge that it allows leaves apart every marked pair that it was given.
 - The digits of a phone number that begins with "+" get the same key whatever the team's country is. That they get the right one is only tested.
 
 **Proved of the whole server:**
-- Every route but the health check needs a signed-in caller. The five in bold above need a manager.
-- A merge never reaches the tables of deals, notes or values, so it can't change their number. It's only saved after its whole group has been checked for marks and earlier merges.
+- Every route but the health check needs a signed-in caller. The five in bold above need a manager. No route takes a caller whose token is only checked as the request begins.
+- A merge never reaches the tables of deals, notes or values, so it can't change their number. It only asks to write to the duplicates' rows, and never the survivor's.
+- A merge is only saved if the check for marks let its whole group through. The check for earlier merges is run first too, but what that refuses is only tested.
 - Only four handlers write to a contact's row: adding one, opting out, opting back in and merging.
 
-**The proofs stop at SQL.** They don't say which rows a statement reads or changes, whose a token is, or what JSON is sent.
+**The proofs stop at SQL.** They don't say which rows a statement reads or changes, whose a token is, or what JSON is sent. Those about tables go by today's functions in src/access.stet, so a new one there could get around them.
 
 **Checked by the database at every commit,** whichever route or program writes:
 - Two contacts that are marked as different never have one survivor, and a mark is never changed or deleted.
 - A merged contact stays merged, and only moves when its survivor does. No contact is deleted.
 - A deal or a note stays on its contact, and is never deleted. With the rule above, that keeps each with the survivor.
 - A transaction that merges a duplicate can't clear its opt-out.
-- A value, a note or a company is never edited, and no company is deleted.
+- A value, a note or a company is never edited, apart from the key that a name is matched by. No company is deleted.
+- The admin has no stored token.
 
 **Checked on every call:** `GET /contacts?opted_out=` gives 500 sooner than list someone whose page says otherwise.
 
 **Only tested:**
-- That the statements find the right rows: all of a person's contacts, values, deals, notes and marks, everyone who may be mailed, and the suggestions. Also that a merge leaves the survivor's own opt-out alone. src/model.tests compares the pages and those lists with a plain model, on generated and long histories.
-- That names, emails and phones match as NOTES.md says, on examples and on drawn spellings, and that the migrations mend old keys.
-- That tokens sign in the right people, that no reply tells an outsider of a contact, that a misspelled parameter is refused, and that no run of generated requests gets a 500.
+- That the statements find the right rows: all of a person's contacts, values, deals, notes and marks, everyone who may be mailed, and the suggestions. That includes which 20 values are a field's newest, and which rows are the duplicates'. src/model.tests compares the pages and those lists with a plain model, on generated and long histories.
+- That names, emails and phones match as NOTES.md says, on examples and on drawn spellings, and that old keys are mended.
+- That tokens sign in the right people and end when they're revoked, that no reply tells an outsider of a contact, that a misspelled parameter is refused, and that no run of generated requests gets a 500.
 - That a merge is whole under crashes, lost replies and races. test/two_servers.py races two real copies, and merges 10,900 contacts at once.
+- That the shared lists work when one person has 400,000 values, and that slow lists of suggestions don't hold up an opt-out.
 
-**Measured by hand,** with 200,000 contacts: a page or a merge of two takes under 10 ms, a merge of 9,000 about 2 s, and a search 0.1 s. `GET /duplicates` takes about 5 s if it has to look through the whole book. One person's page still loads with 100,000 deals, and runs out of time with 200,000.
+**Measured by hand,** with 200,000 contacts: a start or a merge of 9,000 takes about 2 s, and a search 0.2 s. A page or a merge of two takes under 10 ms, but took 50 to 70 ms once two people had 200,000 deals each. `GET /duplicates` takes 5 to 8 s if it has to look through the whole book, and gives 504 at 30 s. Only four of those run at once on a copy. A person with 400,000 values makes their page of the list take 2.5 s. One person's page still loads with 100,000 deals that have the longest titles, and runs out of time with 150,000.

@@ -1,8 +1,8 @@
 // A manager merges a group of contacts into one of them.
 //
 // A merge only points the duplicates at the survivor. Whatever was added to a contact stays on its
-// row, and a person's page reads all of their rows. So there's nothing for a merge to lose, even if
-// a rep is adding to a duplicate at that moment.
+// row, and a person's page draws on all of their rows. So there's nothing for a merge to lose, even
+// if a rep is adding to a duplicate at that moment.
 import error
 import json { Json }
 import sql

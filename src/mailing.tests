@@ -90,3 +90,55 @@ test "the mailing list leaves out a person whichever of their contacts opted out
     expect listed("opted_out=false") == [1, 4, 6] and listed("opted_out=true").is_empty()
   })
 }
+
+// ## Holds
+
+fn holder(id: Int) -> Text { admin().get("/contacts/{id}").json_at("mail_held_by") }
+
+test "someone who's added again with an address that opted out is on neither list" {
+  with_server(() => {
+    _ = add_contact(admin(), `"email":"pat@example.com","opted_out":true`)
+    _ = add_contact(admin(), `"email":"PAT+x@example.com"`)
+    _ = add_contact(admin(), `"name":"Al"`)
+    if each(false, true) { expect team.mark_different(admin(), 1, 2).status() == 204 }
+
+    expect listed("opted_out=false") == [3] and listed("opted_out=true") == [1]
+    expect listed("") == [1, 2, 3]
+    expect not is_opted_out(2) and [1, 2, 3].map(holder) == ["null", "1", "null"]
+    expect admin().get("/contacts").int_at("items.1.mail_held_by") == 1
+
+    expect admin().delete("/contacts/1/opt-out").status() == 204
+    expect listed("opted_out=false") == [1, 2, 3]
+  })
+}
+
+test "a hold goes by any email of whoever opted out, and only the one that the other shows" {
+  with_server(() => {
+    ann = hire("ann")
+    _ = add_contact(ann, `"email":"old@acme.com","opted_out":true`)
+    _ = ann.post("/contacts/1/values", `{"source":"web_form","email":"new@acme.com"}`)
+    _ = add_contact(ann, `"email":"old@acme.com"`)
+    expect holder(2) == "1"
+
+    page = ann.post("/contacts/2/values", `{"source":"web_form","email":"own@acme.com"}`)
+    expect page.text_at("email.text") == "own@acme.com" and listed("opted_out=false") == [2]
+
+    expect ann.delete("/contacts/2/values/{page.int_at("email.id")}").status() == 204
+    expect holder(2) == "1" and listed("opted_out=false").is_empty()
+  })
+}
+
+test "a merge can start a hold, which names the lowest survivor who has opted out" {
+  with_server(() => {
+    _ = add_contact(admin(), `"email":"a.wu@gmail.com"`)
+    _ = add_contact(admin(), `"email":"awu@gmail.com"`)
+    _ = add_contact(admin(), `"name":"A Wu","opted_out":true`)
+    expect listed("opted_out=false") == [1, 2]
+
+    _ = team.merge(admin(), 3, [1])
+    expect listed("opted_out=false").is_empty() and holder(2) == "3"
+
+    _ = add_contact(admin(), `"email":"awu@gmail.com","opted_out":true`)
+    expect holder(2) == "3" and holder(4) == "null"
+  })
+}

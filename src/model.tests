@@ -134,6 +134,15 @@ fn Model.has_mark_among(self, ids: [Int]) -> Bool {
   @marks.any(((a, b)) => ids.has(a) and ids.has(b))
 }
 
+// Returns the lowest id among those who have opted out and ever had the email that this person
+// shows.
+fn Model.holder(self, person: Person) -> Int? {
+  if person.opted_out { return none }
+  address = (try person.shown(:email)).typed.meaning
+  holders = @people.filter(other => other.opted_out and other.meanings(:email).has(address))
+  holders.map(other => other.ids[0]).min()
+}
+
 fn Model.learn(edit self, id: Int, sent: Sent) {
   trust: Trust = sent.trust else if sent.source == :phone_call { :confirmed } else { :imported }
   (contact_id, day) = (@survivor(id), sent.day else 99)
@@ -262,19 +271,21 @@ data SeenCard is Json {
   title: SeenValue?,
   company: SeenValue?,
   opted_out: Bool,
+  mail_held_by: Int?,
   merged: List<SeenRecord>,
 }
 
-fn Person.card(self) -> SeenCard {
+fn Model.card(self, person: Person) -> SeenCard {
   SeenCard {
-    id: @ids[0],
-    name: @shown(:name)?.seen(),
-    email: @shown(:email)?.seen(),
-    phone: @shown(:phone)?.seen(),
-    title: @shown(:title)?.seen(),
-    company: @shown(:company)?.seen(),
-    opted_out: @opted_out,
-    merged: @ids[1..].sorted().map(id => SeenRecord { id }),
+    id: person.ids[0],
+    name: person.shown(:name)?.seen(),
+    email: person.shown(:email)?.seen(),
+    phone: person.shown(:phone)?.seen(),
+    title: person.shown(:title)?.seen(),
+    company: person.shown(:company)?.seen(),
+    opted_out: person.opted_out,
+    mail_held_by: @holder(person),
+    merged: person.ids[1..].sorted().map(id => SeenRecord { id }),
   }
 }
 
@@ -330,7 +341,7 @@ fn Model.list<T: Json + Owned>(self, path: Str, query: Str = "") -> List<T> {
 
 fn Model.compare_person(self, id: Int) {
   (person, page) = (@people[@place(id)], @rep.get("/contacts/{id}"))
-  expect json.decode<SeenCard>(page.body) == person.card()
+  expect json.decode<SeenCard>(page.body) == @card(person)
   expect json.decode<List<Item>>(page.json_at("deals")) == person.deals.sorted_by(deal => deal.id)
   expect @list<Item>("/contacts/{id}/notes") == person.notes.sorted_by(note => -note.id)
   expect @list<SeenValue>("/contacts/{id}/values")
@@ -347,12 +358,12 @@ fn Model.compare_person(self, id: Int) {
 
 fn Model.compare_lists(self) {
   everyone = @people.sorted_by(person => person.ids[0])
-  expect @list<SeenCard>("/contacts") == everyone.map(person => person.card())
+  expect @list<SeenCard>("/contacts") == everyone.map(person => @card(person))
   for opted_out in [false, true] {
-    wanted = everyone.filter(person => person.opted_out == opted_out)
-    expect @list<SeenCard>("/contacts", "opted_out={opted_out}") == wanted.map(one => one.card())
+    wanted = everyone.filter(person => person.opted_out == opted_out and @holder(person) is none)
+    expect @list<SeenCard>("/contacts", "opted_out={opted_out}") == wanted.map(one => @card(one))
     expect @list<SeenCard>("/contacts", "opted_out={opted_out}&search=ACME")
-      == wanted.filter(one => one.is_found_by("acme")).map(one => one.card())
+      == wanted.filter(one => one.is_found_by("acme")).map(one => @card(one))
   }
 
   deals = everyone.flat_map(person => {
@@ -438,4 +449,29 @@ test "the server agrees with the model over long histories" {
   })
 
   play(starts, List.filled_by(50, _ => draw_action(edit rng)))
+}
+
+// In those, few people share an address with someone who has opted out.
+fn draw_email(edit rng: Rng) -> Sent {
+  Sent { ..draw_sent(edit rng), first: Typed { ..draw_typed(edit rng), field: :email } }
+}
+
+test "the server agrees with the model while addresses pass among people who opt out and in" {
+  set_time_limit(5m)
+  var rng = random.new(each(1..=6))
+  starts = List.filled_by(book_size, _ => {
+    Start { sent: draw_email(edit rng), opted_out: rng.chance(0.3) }
+  })
+
+  play(starts, List.filled_by(30, _ => {
+    (a, b) = (rng.between(1, book_size), rng.between(1, book_size))
+    match rng.below(12) {
+      0..=3 => :learn(a, draw_email(edit rng))
+      4..=6 => :remove_shown(a, :email)
+      7 => :opt_out(a)
+      8..=9 => :opt_in(a)
+      10 => :mark(a, b)
+      else => :merge_survivors(a, b)
+    }
+  }))
 }

@@ -1,7 +1,6 @@
 # Notes
 
 ## Open questions
-- **Does an opt-out cover an unmerged duplicate?** Here it doesn't. If someone who opted out is added again with the same email, that address is on the mailing list until a manager merges the two. The alternative is to leave out any address that an opted-out person has, which would also drop colleagues who share one.
 - **Should revoking a manager end the tokens that they handed out?** Here it doesn't, and a manager sees every token that they make, even for someone else's account. So one who kept a copy still gets in. The alternative is to end those too, and lock out the people who were given them.
 - **What makes a value "confirmed"?** The spec names three sources, and doesn't say which are confirmed. Here a value from a phone call is confirmed, and any other is imported, unless the rep says otherwise.
 - **Does "newer" mean collected later, or typed in later?** Here it's collected later, so a box of old trade show cards doesn't replace last week's details.
@@ -22,9 +21,11 @@
 5. A contact's page shows every related deal, and the true source of each surviving field.
 6. Only a manager merges, and nobody outside the team sees or changes the book. A token that's revoked or replaced ends at once, even for a request that's still arriving.
 7. A merged contact stays with its survivor, and so do its opt-out, deals and notes.
-8. Nobody whose page says that they've opted out is on the mailing list, which is `GET /contacts?opted_out=false`.
+8. The mailing list, which is `GET /contacts?opted_out=false`, has exactly the people who are neither opted out nor held. So it never shows an opted-out person's address.
 
 ## Other rules
+- Someone who hasn't opted out is *held* while the email that their page shows matches any email, surviving or not, of someone who has. Emails match as they do for suggestions, and a mark of "different" doesn't lift a hold.
+- A held person's `opted_out` is false, and they're on neither `?opted_out=false` nor `?opted_out=true`. Their `mail_held_by` is the lowest id among the opted-out survivors who hold them, and anyone else's is null.
 - Values are weighed in the same way without a merge, so a later import doesn't replace a confirmed value. To correct one, add another confirmed value, or remove the wrong one.
 - If two values tie on trust and time, the one that was entered last wins.
 - `collected_at` is the time of the request unless it's sent. One in the future, or before 1970, is refused.

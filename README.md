@@ -36,8 +36,8 @@ Each needs a bearer token, apart from `GET /healthz`. Those in bold are for mana
 | `POST /companies` | `name` | Adds a company |
 | `GET /companies`, `/companies/:id` | `search?` on the list | |
 | `POST /contacts` | Details, `opted_out?` | Adds a contact, who needs a name, an email or a phone |
-| `GET /contacts` | `search?`, `opted_out?` | Lists each person once. `?opted_out=false` is who may be mailed |
-| `GET /contacts/:id` | | The page: surviving fields, opt-out, merged contacts and every deal |
+| `GET /contacts` | `search?`, `opted_out?` | Lists each person once. `?opted_out=false` is who may be mailed, so it also leaves out anyone whose address someone else has opted out with |
+| `GET /contacts/:id` | | The page: surviving fields, opt-out, `mail_held_by`, merged contacts and every deal |
 | `POST /contacts/:id/values` | Details | Records what a rep has learned |
 | `GET /contacts/:id/values` | | Lists every value, including those that lost |
 | `DELETE /contacts/:id/values/:value_id` | | Removes a wrong value |
@@ -64,6 +64,7 @@ A merge only points the duplicates' rows at the survivor. Values, deals, notes, 
 **Proved of the code that weighs and gathers rows:**
 - Each field shows one of the person's own values, with its source. Of those that were read, a confirmed one beats any imported one, and between equals the newest wins. The order of the values doesn't matter.
 - A person's fields and opt-out come from all of their rows that were read, and from nobody else's. They're opted out exactly when one of those contacts is.
+- Anyone else is held exactly when an opt-out was found for the email that their page shows, and nobody who's held is on `?opted_out=false` or `?opted_out=true`. Finding those opt-outs, and the lowest id among them, is only tested.
 - If a rep's details are accepted, each field becomes a row with its text, and with the source, trust and date that were sent or their defaults. That date is never in the future.
 - The check before a merge only refuses a group that has both sides of a mark. A merge that it allows leaves apart every marked pair that it was given.
 - The digits of a phone number that begins with "+" get the same key whatever the team's country is. That they get the right one is only tested.
@@ -87,7 +88,7 @@ A merge only points the duplicates' rows at the survivor. Values, deals, notes, 
 **Checked on every call:** `GET /contacts?opted_out=` gives 500 sooner than list someone whose page says otherwise.
 
 **Only tested:**
-- That the statements find the right rows: all of a person's contacts, values, deals, notes and marks, everyone who may be mailed, and the suggestions. That includes which 20 values are a field's newest, and which rows are the duplicates'. src/model.tests compares the pages and those lists with a plain model, on generated and long histories.
+- That the statements find the right rows: all of a person's contacts, values, deals, notes and marks, everyone who may be mailed, who holds an address, and the suggestions. That includes which 20 values are a field's newest, and which rows are the duplicates'. src/model.tests compares the pages and those lists with a plain model, on generated and long histories.
 - That names, emails and phones match as NOTES.md says, on examples and on drawn spellings, and that old keys are mended.
 - That tokens sign in the right people and end when they're revoked, that no reply tells an outsider of a contact, that a misspelled parameter is refused, and that no run of generated requests gets a 500.
 - That a merge is whole under crashes, lost replies and races. test/two_servers.py races two real copies, and merges 10,900 contacts at once.

@@ -14,13 +14,17 @@ pub data Card {
   title: Value?,
   company: Value?,
   opted_out: Bool,
+  mail_held_by: Int?,
   merged: List<Record>,
 }
 
 pub Card is Json { writes_null = true }
 
+// For an email's match key, the lowest id among the opted-out survivors who have that email.
+pub type Holders = Map<Text, Int>
+
 // `id` is the survivor's, and `known` has the values to weigh, from any of the records.
-pub fn Card.of(id: Int, records: [Record], known: [Value]) -> Card {
+pub fn Card.of(id: Int, records: [Record], known: [Value], holders: Holders) -> Card {
   // Each field is weighed by itself, so they may all come from different places.
   claim result.name == values.surviving(known, :name)
   claim result.email == values.surviving(known, :email)
@@ -34,14 +38,25 @@ pub fn Card.of(id: Int, records: [Record], known: [Value]) -> Card {
   // One opt-out is enough, and nobody is opted out who didn't ask.
   claim result.opted_out == any record in records { record.opted_out }
 
+  // Anyone else is held by whoever opted out with the email that their card shows.
+  claim if not result.opted_out and result.email?.match_key is some(address) {
+    result.mail_held_by == holders.get(address)
+  } else {
+    result.mail_held_by is none
+  }
+
+  email = values.surviving(known, :email)
+  opted_out = records.any(record => record.opted_out)
+  holder = if email?.match_key is some(address) { holders.get(address) } else { none }
   Card {
     id,
     name: values.surviving(known, :name),
-    email: values.surviving(known, :email),
+    email,
     phone: values.surviving(known, :phone),
     title: values.surviving(known, :title),
     company: values.surviving(known, :company),
-    opted_out: records.any(record => record.opted_out),
+    opted_out,
+    mail_held_by: if opted_out { none } else { holder },
     merged: records.filter(record => record.id != id),
   }
 }
@@ -50,11 +65,16 @@ pub data PersonsRecord is Row { survivor_id: Int, record: Record }
 pub data PersonsValue is Row { survivor_id: Int, value: Value }
 
 // Returns a card for each of these survivors, in the same order. Their rows may come in any order.
-pub fn of_persons(persons: [Int], records: [PersonsRecord], known: [PersonsValue]) -> List<Card> {
+pub fn of_persons(
+  persons: [Int],
+  records: [PersonsRecord],
+  known: [PersonsValue],
+  holders: Holders,
+) -> List<Card> {
   // Each card is made from all of that person's rows, and from nobody else's.
   claim result.size == persons.size
   claim every at, id in persons {
-    result[at] == Card.of(id, records_for(id, records), values_for(id, known))
+    result[at] == Card.of(id, records_for(id, records), values_for(id, known), holders)
   }
 
   // Nobody who asked for no mail is shown as wanting it, whichever of their contacts asked.
@@ -83,7 +103,9 @@ pub fn of_persons(persons: [Int], records: [PersonsRecord], known: [PersonsValue
 
   persons.map(id => {
     own = records_by_person.get(id) else panic("a survivor is one of its own records")
-    Card.of(id, own, values_by_person.get(id) else [])  // Reps may have removed every value.
+
+    // Reps may have removed every value.
+    Card.of(id, own, values_by_person.get(id) else [], holders)
   })
 }
 

@@ -3,7 +3,7 @@ import error
 import format
 import json { Json }
 import sql
-import server/db { Page, Tx }
+import server/db { Page, PageRequest, Tx }
 import server/http { Created }
 import server/row
 import server/row_ids { Id }
@@ -75,9 +75,9 @@ pub Filter is http.Query { null_is_none = false }
 data Listed is sql.Row { id: Int }
 
 fn list_contacts(member: Member, edit tx: Tx, filter: Filter, paging: Paging) -> Page<Card> {
-  // Nobody whose page says that they've opted out is ever on the mailing list.
+  // Nobody whose page says that they've opted out, or are held, is ever on the mailing list.
   claim if succeeds and filter.opted_out is some(is_wanted) {
-    every card in result.items { card.opted_out == is_wanted }
+    every card in result.items { card.opted_out == is_wanted and card.mail_held_by is none }
   }
 
   contacts = access.contacts(member)
@@ -90,22 +90,70 @@ fn list_contacts(member: Member, edit tx: Tx, filter: Filter, paging: Paging) ->
       """)
   }
 
-  if filter.opted_out is some(is_wanted) {
-    rows = rows.where("""
-      {is_wanted} = exists (
-        select 1 from {contacts} c where c.survivor_id = contact.id and c.opted_out)
-      """)
+  opt_outs = contacts.where("opted_out")
+  page = match filter.opted_out {
+    none => page_of_cards(edit tx, member, rows, paging.page())
+    some(true) => {
+      rows = rows.where("exists (select 1 from {opt_outs} c where c.survivor_id = contact.id)")
+      page_of_cards(edit tx, member, rows, paging.page())
+    }
+    some(false) => {
+      rows = rows.where("not exists (select 1 from {opt_outs} c where c.survivor_id = contact.id)")
+      page_of_unheld(edit tx, member, rows, paging.page())
+    }
   }
 
-  found = tx.page<Listed>(rows, "id", paging.page())
-  items = people.cards_of(edit tx, member, found.items.map(row => row.id))
-
   // The query has to work out opt-outs for itself, in order to page. The cards have the last word.
-  if filter.opted_out is some(is_wanted) and items.any(card => card.opted_out != is_wanted) {
+  if filter.opted_out is some(is_wanted) and page.items.any(card => card.opted_out != is_wanted) {
     panic("the list and a page disagree about who has opted out")
   }
 
+  page
+}
+
+fn page_of_cards(
+  edit tx: Tx,
+  member: Member,
+  rows: sql.Rows<Contacts>,
+  wanted: PageRequest,
+) -> Page<Card> {
+  claim if succeeds {
+    every card in result.items { card.mail_held_by is none or not card.opted_out }
+  }
+
+  found = tx.page<Listed>(rows, "id", wanted)
+  items = people.cards_of(edit tx, member, found.items.map(row => row.id))
   Page { items, next: found.next }
+}
+
+const max_cards_at_once = 10_000
+
+// A hold goes by the email that a card shows, which SQL doesn't know. So this reads on past those
+// who are held, until it has one card more than the page needs or there are no more.
+fn page_of_unheld(
+  edit tx: Tx,
+  member: Member,
+  rows: sql.Rows<Contacts>,
+  wanted: PageRequest,
+) -> Page<Card> {
+  claim if succeeds {
+    every card in result.items { card.mail_held_by is none }
+  }
+
+  var unheld = List<Card>(), after = wanted.after, held_count = 0
+  while unheld.size <= wanted.limit {
+    // The more that it has passed over, the further it looks ahead.
+    limit = min(wanted.limit + 1 - unheld.size + held_count, max_cards_at_once)
+    page = page_of_cards(edit tx, member, rows, PageRequest { after, limit })
+    unheld.append(page.items.filter(card => card.mail_held_by is none))
+    held_count += page.items.count(card => card.mail_held_by is not none)
+    after = page.next else break
+  }
+
+  // Only the library can make a page's `next`.
+  chosen = access.contacts(member).where("id = any({unheld.map(card => card.id)})")
+  next = tx.page<Listed>(chosen, "id", wanted).next
+  Page { items: unheld.first_items(wanted.limit), next }
 }
 
 // ## Values

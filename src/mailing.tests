@@ -142,3 +142,29 @@ test "a merge can start a hold, which names the lowest survivor who has opted ou
     expect holder(2) == "3" and holder(4) == "null"
   })
 }
+
+test "a page of the mailing list is full, and the last has no `next`, wherever the held are" {
+  with_server(() => {
+    _ = add_contact(admin(), `"email":"pat@example.com","opted_out":true`)
+    run = each(0, 1, 2, 7)
+    var mailed = List<Int>()
+    for place in 0..5 {
+      if place > 0 {
+        mailed.push(add_contact(admin(), "\"email\":\"al{place}@example.com\""))
+      }
+
+      for _ in 0..run { _ = add_contact(admin(), `"email":"pat@example.com"`) }
+    }
+
+    limit = each(1..=5)
+    var after: Text? = ""
+    for ids in mailed.chunks(limit) {
+      page =
+        admin().get("/contacts?opted_out=false&limit={limit}&after={after else panic("ended")}")
+      expect List.filled_by(page.int_at("items.size"), i => page.int_at("items.{i}.id")) == ids
+      after = json.parse(page.body).at("next").opt_text()
+    }
+
+    expect after is none
+  })
+}

@@ -5,7 +5,7 @@ import sql
 import server/db { Tx }
 import server/row_ids { Id }
 import ./access { Contacts, Member }
-import ./cards { Card, PersonsRecord, PersonsValue }
+import ./cards { Card, Holders, PersonsRecord, PersonsValue }
 
 // Returns the survivor, so that a merged contact's id goes on working. Fails with 404 if there's no
 // such contact.
@@ -21,7 +21,7 @@ pub fn records_of(member: Member, person: Id<Contacts>) -> sql.Rows<Contacts> {
 pub fn values_of(member: Member, persons: [Int]) -> sql.Rows<PersonsValue> {
   """
     select survivor_id, field_value.id, contact_id, field, coalesce(text, company.name) as text,
-      company_id, source, trust, collected_at, added_by
+      company_id, source, trust, collected_at, added_by, match_key
     from {access.values(member)}
     join {access.contacts(member)} on contact.id = contact_id
     left join {access.companies(member)} on company.id = company_id
@@ -45,5 +45,24 @@ pub fn cards_of(edit tx: Tx, member: Member, persons: [Int]) -> List<Card> {
       from {values_of(member, persons)} v) ranked
     where place <= {max_contenders}
     """)
-  cards.of_persons(persons, records, known)
+  emails = known.filter(row => row.value.field == :email)
+  holders = holders_of(edit tx, member, emails.filter_map(row => copy row.value.match_key))
+  cards.of_persons(persons, records, known, holders)
+}
+
+data Holder is sql.Row { address: Text, survivor_id: Int }
+
+// Every email of someone who has opted out counts, even one that their page doesn't show.
+fn holders_of(edit tx: Tx, member: Member, addresses: [Text]) -> Holders {
+  contacts = access.contacts(member)
+  holders = tx.all<Holder>("""
+    select match_key as address, min(owner.survivor_id) as survivor_id
+    from (
+      select distinct match_key, contact_id from {access.values(member)}
+      where field = 'email' and match_key = any({addresses})) email
+    join {contacts} owner on owner.id = email.contact_id
+    where exists (select 1 from {contacts} c where c.survivor_id = owner.survivor_id and c.opted_out)
+    group by match_key
+    """)
+  Map.of(holders, holder => (copy holder.address, holder.survivor_id))
 }

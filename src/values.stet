@@ -22,7 +22,7 @@ pub table Source | usual_trust: Trust {
 pub Source is Json
 pub Source is Row
 
-pub data Value is Json, Row {
+pub data Value is Row {
   id: Int,          // A value that's entered later has a higher id.
   contact_id: Int,  // The contact that it was entered on, which a merge doesn't change.
   field: Field,
@@ -32,7 +32,10 @@ pub data Value is Json, Row {
   trust: Trust,
   collected_at: Moment,
   added_by: Int,
+  match_key: Text? = none,
 }
+
+pub Value is Json { skip match_key }
 
 pub fn surviving(values: [Value], field: Field) -> Value? {
   // No field is lost or made up, and a value keeps its own source.

@@ -168,3 +168,16 @@ test "a page of the mailing list is full, and the last has no `next`, wherever t
     expect after is none
   })
 }
+
+test "only a manager removes the email of someone who has opted out" {
+  with_server(() => {
+    ann = hire("ann")
+    _ = add_contact(ann, `"email":"pat@example.com","title":"Buyer","opted_out":true`)
+    _ = add_contact(ann, `"email":"pat@example.com"`)
+    expect ann.delete("/contacts/1/values/1").status() == 403 and holder(2) == "1"
+    expect ann.delete("/contacts/2/values/1").status() == 404
+    expect ann.delete("/contacts/1/values/2").status() == 204
+    expect hire("meg", "manager").delete("/contacts/1/values/1").status() == 204
+    expect listed("opted_out=false") == [2]
+  })
+}

@@ -190,10 +190,17 @@ fn Model.add_contact(edit self, sent: Sent, opted_out: Bool) {
 }
 
 fn Model.remove_value(edit self, id: Int, value_id: Int) {
-  status = @rep.delete("/contacts/{id}/values/{value_id}").status()
-  edit facts = @people[@place(id)].facts
-  expect status == if facts.any(fact => fact.id == value_id) { 204 } else { 404 }
-  facts.retain(fact => fact.id != value_id)
+  path = "/contacts/{id}/values/{value_id}"
+  person = @people[@place(id)]
+  fact = person.facts.first_where(fact => fact.id == value_id)
+  if person.opted_out and fact?.typed.field == :email {
+    expect @rep.delete(path).status() == 403
+    expect admin().delete(path).status() == 204
+  } else {
+    expect @rep.delete(path).status() == if fact is none { 404 } else { 204 }
+  }
+
+  @people[@place(id)].facts.retain(kept => kept.id != value_id)
 }
 
 fn Model.act(edit self, action: Action) {

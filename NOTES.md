@@ -26,6 +26,7 @@
 ## Other rules
 - Someone who hasn't opted out is *held* while the email that their page shows matches any email, surviving or not, of someone who has. Emails match as they do for suggestions, and a mark of "different" doesn't lift a hold.
 - A held person's `opted_out` is false, and they're on neither `?opted_out=false` nor `?opted_out=true`. Their `mail_held_by` is the lowest id among the opted-out survivors who hold them, and anyone else's is null.
+- Only a manager may remove an email of someone who has opted out, since that could lift a hold. A rep gets 403.
 - Values are weighed in the same way without a merge, so a later import doesn't replace a confirmed value. To correct one, add another confirmed value, or remove the wrong one.
 - If two values tie on trust and time, the one that was entered last wins.
 - `collected_at` is the time of the request unless it's sent. One in the future, or before 1970, is refused.

@@ -40,7 +40,7 @@ Each needs a bearer token, apart from `GET /healthz`. Those in bold are for mana
 | `GET /contacts/:id` | | The page: surviving fields, opt-out, `mail_held_by`, merged contacts and every deal |
 | `POST /contacts/:id/values` | Details | Records what a rep has learned |
 | `GET /contacts/:id/values` | | Lists every value, including those that lost |
-| `DELETE /contacts/:id/values/:value_id` | | Removes a wrong value |
+| `DELETE /contacts/:id/values/:value_id` | | Removes a wrong value. Only a manager may remove an opted-out person's email |
 | `PUT /contacts/:id/opt-out` | | Opts them out of mail |
 | **`DELETE /contacts/:id/opt-out`** | | Opts them back in |
 | `POST /contacts/:id/deals` | `title`, `amount_cents`, `stage?` (`open`, `won` or `lost`), `company_id?` | Adds a deal |

@@ -50,30 +50,32 @@ fn find_bearer(take hash: [u8; 32]) -> auth.LookupResult<Bearer> {
 fn id_text(bearer: Bearer) -> Text { "{bearer.account_id}" }
 
 // Anyone on the team, including a manager.
-pub check Member { pub readonly account_id: Int }
+pub check Member { pub readonly account_id: Int, pub readonly is_manager: Bool }
 pub check Manager { pub readonly member: Member }
 
 pub Member is verbs.Caller<Bearer> {
   checks = ["token"]
-  fn admit(take by: SignedIn<Bearer>, _: (), edit tx: Tx) -> Member { still_member(edit tx, by.id) }
+  fn admit(take by: SignedIn<Bearer>, _: (), edit tx: Tx) -> Member {
+    still_member(edit tx, by.id, by.role)
+  }
 }
 
 pub Manager is verbs.Caller<Bearer> {
   checks = ["token"]
   fn admit(take by: Staff<Bearer>, _: (), edit tx: Tx) -> Manager {
-    Manager { member: still_member(edit tx, by.id) }
+    Manager { member: still_member(edit tx, by.id, by.role) }
   }
 }
 
 // `sign_in` runs before a request's body has arrived, and the token may have ended since. This runs
 // in the handler's own transaction.
-fn still_member(edit tx: Tx, bearer: Bearer) -> Member {
+fn still_member(edit tx: Tx, bearer: Bearer, role: Int) -> Member {
   if bearer.token_hash is some(hash) {
     owner = tx.one<Int>("select id from {Accounts.rows()} where token_hash = {hash}")
     if owner != bearer.account_id { fail error.new(401, code: "token_revoked") }
   }
 
-  Member { account_id: bearer.account_id }
+  Member { account_id: bearer.account_id, is_manager: role == Int(Role.manager) }
 }
 
 // ## Tables

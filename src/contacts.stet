@@ -14,7 +14,7 @@ import ./deals { Deal }
 import ./details { Details }
 import ./inputs { Line, Paging }
 import ./people
-import ./values { Value }
+import ./values { Field, Value }
 
 pub fn add_routes(edit router: http.Router<access.Bearer>) {
   router.change_then("POST /contacts", add_contact, created_page)
@@ -172,9 +172,18 @@ fn list_values(member: Member, edit tx: Tx, id: Id<Contacts>, paging: Paging) ->
 
 // For a value that was wrong. The field's next best takes its place.
 fn remove_value(member: Member, edit tx: Tx, id: Id<Contacts>, value_id: Int) {
-  person = people.find(edit tx, member, id)
-  tx.must_change("""
+  records = people.records_of(member, people.find(edit tx, member, id))
+  field = error.found(tx.execute_one<Field>("""
     delete from {access.values(member)}
-    where id = {value_id} and contact_id in (select id from {people.records_of(member, person)})
-    """)
+    where id = {value_id} and contact_id in (select id from {records})
+    returning field
+    """))
+
+  // This could lift a hold. Failing undoes the delete.
+  if field == :email and not member.is_manager {
+    opt_out = tx.one<Int>("select id from {records} where opted_out limit 1")
+    if opt_out is not none {
+      fail error.forbidden("only a manager may remove the email of someone who has opted out")
+    }
+  }
 }

@@ -1,0 +1,28 @@
+#!/usr/bin/env python3
+"""Runs the built server on books that are large in one way."""
+from servers import call, run, sql
+
+
+def many_held():
+    """The mailing list reads on past a long run of people who are held."""
+    first, last = 30_000, 69_999
+    # The first 10,000 opt out, and the next 10,000 have their addresses. The rest share one address,
+    # and the last of those has opted out.
+    sql(f"""
+        insert into contact (id, opted_out)
+          select n, n < {first} + 10000 or n = {last} from generate_series({first}, {last}) n;
+        insert into field_value (contact_id, field, text, match_key, source, trust, collected_at, added_by)
+          select n, 'email', address, address, 'trade_show', 'imported', now(), 1 from (
+            select n, case when n < {first} + 20000 then n % 10000 else -1 end || '@expo.com' as address
+            from generate_series({first}, {last}) n) badges;
+        insert into contact (id) values ({last + 1});
+        analyze contact, field_value;
+        """)
+    page = call("GET", "/contacts?opted_out=false")
+    assert [card["id"] for card in page["items"]] == [last + 1] and not page.get("next")
+    assert call("GET", "/contacts?opted_out=false&search=expo")["items"] == []
+    assert call("GET", f"/contacts/{first + 10_007}")["mail_held_by"] == first + 7
+    assert call("GET", f"/contacts/{last - 1}")["mail_held_by"] == last
+
+
+run(many_held)

@@ -1,0 +1,69 @@
+"""What the scripts share: two copies of the built server on one database, and ways to call them."""
+import json
+import os
+import random
+import subprocess
+import time
+import urllib.error
+import urllib.request
+
+TOKEN = "a token for this script alone"
+PORTS = [int(os.environ["PORT"]), int(os.environ["PORT"]) + 1]
+
+
+def send(method, path, body=None, port=None):
+    request = urllib.request.Request(
+        f"http://127.0.0.1:{port or random.choice(PORTS)}{path}",
+        method=method,
+        data=None if body is None else json.dumps(body, ensure_ascii=False, separators=",:").encode(),
+        headers={"authorization": f"Bearer {TOKEN}", "content-type": "application/json"},
+    )
+    try:
+        reply = urllib.request.urlopen(request, timeout=60)
+    except urllib.error.HTTPError as refusal:
+        reply = refusal
+    text = reply.read()
+    return reply.status, json.loads(text) if text.startswith(b"{") else None
+
+
+def call(method, path, body=None):
+    status, reply = send(method, path, body)
+    assert status < 300, (method, path, status, reply)
+    return reply
+
+
+def wait_until_up(port):
+    for _ in range(300):
+        try:
+            return send("GET", "/healthz", port=port)
+        except OSError:
+            time.sleep(0.1)
+    raise TimeoutError("the server didn't start")
+
+
+def add_contact(**fields):
+    return call("POST", "/contacts", {"source": "web_form", **fields})["id"]
+
+
+def sql(statements):
+    subprocess.run(["psql", "-qv", "ON_ERROR_STOP=1", os.environ["DATABASE_URL"]],
+                   input=statements, text=True, check=True)
+
+
+def run(*checks):
+    servers = []
+    try:
+        for port in PORTS:
+            settings = {**os.environ, "PORT": str(port), "ADMIN_TOKEN": TOKEN}
+            servers.append(subprocess.Popen([os.environ["PROGRAM"]], env=settings))
+        for port in PORTS:
+            wait_until_up(port)
+        for check in checks:
+            started = time.monotonic()
+            check()
+            print(f"{check.__name__}: {time.monotonic() - started:.1f} s")
+    finally:
+        for server in servers:
+            server.terminate()
+        for server in servers:
+            server.wait()

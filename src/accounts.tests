@@ -120,3 +120,54 @@ test "only an account's latest token works, whatever was replaced or revoked" (
     }
   })
 }
+
+// ## Tokens that descend from others
+
+// Accounts 2 and 3 are managers', and 4 and 5 are reps'. None has a token yet.
+fn with_accounts(scene: fn()) {
+  with_server(() => {
+    for role in ["manager", "manager", "rep", "rep"] {
+      expect admin().post("/accounts", "\{\"name\":\"Al\",\"role\":\"{role}\"}").status() == 201
+    }
+
+    scene()
+  })
+}
+
+fn give_token(asker: TestClient, account: Int) -> TestClient {
+  team.with_token("account {account}", asker.post("/accounts/{account}/token", "").text_at("token"))
+}
+
+fn statuses(clients: [TestClient]) -> List<Int> {
+  clients.map(client => client.get("/contacts").status())
+}
+
+fn accounts_with_tokens() -> List<Int> {
+  page = admin().get("/accounts")
+  [1, 2, 3, 4, 5].filter(id => page.json_at("items.{id - 1}.has_token") == "true")
+}
+
+test "revoking a manager's token ends those that descend from any that they've had" {
+  with_accounts(() => {
+    (first_a, r) = (give_token(admin(), 2), give_token(admin(), 4))
+    first_b = give_token(first_a, 3)
+    b = give_token(first_b, 3)
+    c = give_token(b, 5)
+    a = give_token(admin(), 2)
+    expect statuses([first_a, first_b, a, b, c]) == [401, 401, 200, 200, 200]
+
+    expect admin().delete("/accounts/2/token").status() == 204
+    expect statuses([a, b, c, r]) == [401, 401, 401, 200]
+    expect accounts_with_tokens() == [1, 4]
+
+    expect statuses([give_token(admin(), 3), c]) == [200, 401]
+  })
+}
+
+test "a manager who revokes the one who gave them their token ends their own" {
+  with_accounts(() => {
+    b = give_token(give_token(admin(), 2), 3)
+    expect b.delete("/accounts/2/token").status() == 204
+    expect statuses([b]) == [401]
+  })
+}

@@ -1,4 +1,6 @@
+import json { Json }
 import keys
+import random
 import tasks
 import server/scenarios { TestClient, anonymous, wait }
 import ./team { admin, hire, with_server }
@@ -142,9 +144,11 @@ fn statuses(clients: [TestClient]) -> List<Int> {
   clients.map(client => client.get("/contacts").status())
 }
 
+data SeenAccount is Json { id: Int, has_token: Bool }
+
 fn accounts_with_tokens() -> List<Int> {
-  page = admin().get("/accounts")
-  [1, 2, 3, 4, 5].filter(id => page.json_at("items.{id - 1}.has_token") == "true")
+  accounts = json.decode<List<SeenAccount>>(admin().get("/accounts").json_at("items"))
+  accounts.filter(account => account.has_token).map(account => account.id)
 }
 
 test "revoking a manager's token ends those that descend from any that they've had" {
@@ -168,6 +172,71 @@ test "a manager who revokes the one who gave them their token ends their own" {
   with_accounts(() => {
     b = give_token(give_token(admin(), 2), 3)
     expect b.delete("/accounts/2/token").status() == 204
+    expect statuses([b]) == [401]
+  })
+}
+
+// `asker` is the place, among all the tokens ever made, of the one that asked for this.
+data Issued { client: TestClient, account: Int, asker: Int?, works: Bool = true }
+
+fn is_or_descends_from(tokens: [Issued], at: Int, account: Int) -> Bool {
+  tokens[at].account == account
+    or (tokens[at].asker is some(asker) and is_or_descends_from(tokens, asker, account))
+}
+
+test "a token works until it's replaced, or its own or an ancestor's account is revoked" {
+  set_time_limit(2m)
+  var rng = random.new(each(1..=12))
+  with_accounts(() => {
+    expect admin().post("/accounts", `{"name":"Al","role":"manager"}`).int_at("id") == 6
+    var tokens: List<Issued> = [Issued { client: admin(), account: 1, asker: none }]
+    for _ in 0..25 {
+      // The newer tokens ask more often, so that lines of descent grow long.
+      places = List.filled_by(tokens.size, at => at)
+      managers = places.filter(at => tokens[at].works and tokens[at].account is not 4 | 5)
+      asker = managers[max(rng.below(managers.size), rng.below(managers.size))]
+      account = rng.between(1, 6)
+      if account == 1 {
+        expect tokens[asker].client.delete("/accounts/1/token").status() == 409
+      } else if rng.chance(0.25) {
+        expect tokens[asker].client.delete("/accounts/{account}/token").status() == 204
+        for at in places {
+          if is_or_descends_from(tokens, at, account) { tokens[at].works = false }
+        }
+      } else {
+        client = give_token(tokens[asker].client, account)
+        for edit token in tokens {
+          if token.account == account { token.works = false }
+        }
+
+        tokens.push(Issued { client, account, asker })
+      }
+
+      expect statuses(tokens.map(token => token.client))
+        == tokens.map(token => if token.works { 200 } else { 401 })
+      expect accounts_with_tokens()
+        == tokens.filter(token => token.works).map(token => token.account).sorted()
+    }
+  })
+}
+
+test "a token that's asked for just as an ancestor is revoked doesn't outlast that" {
+  with_accounts(() => {
+    b = give_token(give_token(admin(), 2), 3)
+    account = each(2, 3, 5)
+    replies = simulate(only: [], () => tasks.map_index(2, i => {
+      if i == 0 {
+        admin().delete("/accounts/2/token")
+      } else {
+        b.post("/accounts/{account}/token", "")
+      }
+    }))
+
+    expect replies[0].status() == 204 and replies[1].status() is 201 | 401
+    if replies[1].status() == 201 {
+      expect statuses([team.with_token("new", replies[1].text_at("token"))]) == [401]
+    }
+
     expect statuses([b]) == [401]
   })
 }

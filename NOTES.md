@@ -1,7 +1,6 @@
 # Notes
 
 ## Open questions
-- **Should revoking a manager end the tokens that they handed out?** Here it doesn't, and a manager sees every token that they make, even for someone else's account. So one who kept a copy still gets in. The alternative is to end those too, and lock out the people who were given them.
 - **What makes a value "confirmed"?** The spec names three sources, and doesn't say which are confirmed. Here a value from a phone call is confirmed, and any other is imported, unless the rep says otherwise.
 - **Does "newer" mean collected later, or typed in later?** Here it's collected later, so a box of old trade show cards doesn't replace last week's details.
 - **Can someone who opted out ask for mail again?** Here they can, but only a manager may record it.
@@ -22,6 +21,7 @@
 6. Only a manager merges, and nobody outside the team sees or changes the book. A token that's revoked or replaced ends at once, even for a request that's still arriving.
 7. A merged contact stays with its survivor, and so do its opt-out, deals and notes.
 8. The mailing list, which is `GET /contacts?opted_out=false`, has exactly the people who are neither opted out nor held. So it never shows an opted-out person's address.
+9. Once an account's token is revoked, no token that descends from it, or from an earlier one of that account, works again.
 
 ## Other rules
 - Someone who hasn't opted out is *held* while the email that their page shows matches any email, surviving or not, of someone who has. Emails match as they do for suggestions, and a mark of "different" doesn't lift a hold.

@@ -31,8 +31,8 @@ Each needs a bearer token, apart from `GET /healthz`. Those in bold are for mana
 | Route | Takes | Does |
 |-|-|-|
 | **`POST /accounts`** | `name`, `role` (`rep` or `manager`) | Adds someone to the team |
-| **`POST`, `DELETE /accounts/:id/token`** | | Replaces or revokes their token. The admin's gives 409 `token_is_a_setting` |
-| `GET /accounts` | | Lists the team |
+| **`POST`, `DELETE /accounts/:id/token`** | | Replaces their token, or revokes it and its descendants. The admin's gives 409 `token_is_a_setting` |
+| `GET /accounts` | | Lists the team. `has_token` is false for anyone who needs a new one |
 | `POST /companies` | `name` | Adds a company |
 | `GET /companies`, `/companies/:id` | `search?` on the list | |
 | `POST /contacts` | Details, `opted_out?` | Adds a contact, who needs a name, an email or a phone |
@@ -55,6 +55,8 @@ Each needs a bearer token, apart from `GET /healthz`. Those in bold are for mana
 
 *Details* are a `source` (`web_form`, `trade_show`, `phone_call` or `other`), `trust?` (`confirmed` or `imported`), `collected_at?` (RFC 3339), and any of `name`, `email`, `phone`, `title` and `company_id`.
 
+A token *descends* from the token that asked for it, and from all that one descends from. Revoking an account's token also ends, at once, every token that descends from any that the account has had, even the caller's own. Replacing a token ends only that one. `ADMIN_TOKEN` is never ended this way. Tokens that were made before the server recorded who asked count as descending from `ADMIN_TOKEN` alone, so replace any of those that a former manager may have seen.
+
 A list returns up to 100 `items`, or `limit`. If there are more, pass its `next` as `after`, with the same filters. A write that's sent again with the same `Idempotency-Key` header is only done once, apart from a request for a token. NOTES.md has the finer rules.
 
 ## What keeps the rules
@@ -73,7 +75,7 @@ A merge only points the duplicates' rows at the survivor. Values, deals, notes, 
 - Every route but the health check needs a signed-in caller. The five in bold above need a manager. No route takes a caller whose token is only checked as the request begins.
 - A merge never reaches the tables of deals, notes or values, so it can't change their number. It only asks to write to the duplicates' rows, and never the survivor's.
 - A merge is only saved if the check for marks let its whole group through. The check for earlier merges is run first too, but what that refuses is only tested.
-- Only four handlers write to a contact's row: adding one, opting out, opting back in and merging.
+- Only four handlers write to a contact's row: adding one, opting out, opting back in and merging. Only three write to an account: adding one, and replacing or revoking its token.
 
 **The proofs stop at SQL.** They don't say which rows a statement reads or changes, whose a token is, or what JSON is sent. Those about tables go by today's functions in src/access.stet, so a new one there could get around them.
 
@@ -90,7 +92,7 @@ A merge only points the duplicates' rows at the survivor. Values, deals, notes, 
 **Only tested:**
 - That the statements find the right rows: all of a person's contacts, values, deals, notes and marks, everyone who may be mailed, who holds an address, and the suggestions. That includes which 20 values are a field's newest, and which rows are the duplicates'. src/model.tests compares the pages and those lists with a plain model, on generated and long histories.
 - That names, emails and phones match as NOTES.md says, on examples and on drawn spellings, and that old keys are mended.
-- That tokens sign in the right people and end when they're revoked, that no reply tells an outsider of a contact, that a misspelled parameter is refused, and that no run of generated requests gets a 500.
+- That tokens sign in the right people and end when they or an ancestor are revoked, that no reply tells an outsider of a contact, that a misspelled parameter is refused, and that no run of generated requests gets a 500.
 - That a merge is whole under crashes, lost replies and races. test/two_servers.py races two real copies, and merges 10,900 contacts at once.
 - That the shared lists work when one person has 400,000 values or 30,000 people in a row are held, and that slow lists of suggestions don't hold up an opt-out.
 

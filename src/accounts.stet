@@ -30,27 +30,45 @@ fn add_account(manager: Manager, edit tx: Tx, new: NewAccount) -> Created<Accoun
     """)))
 }
 
-fn list_accounts(member: Member, paging: Paging) -> Page<Account> {
-  db.page<Account>(access.accounts(member), "id", paging.page())
+data ListedAccount is Json, Row { id: Id<Accounts>, name: Text, role: Role, has_token: Bool }
+
+fn list_accounts(member: Member, paging: Paging) -> Page<ListedAccount> {
+  rows: sql.Rows<ListedAccount> = """
+    select id, name, role, id = {access.admin_id} or token_hash is not null as has_token
+    from {access.accounts(member)}
+    """
+  db.page<ListedAccount>(rows, "id", paging.page())
 }
 
-// The account's last token stops working.
+// The account's last token stops working, and no other does.
 fn replace_token(manager: Manager, edit tx: Tx, id: Id<Accounts>) -> http.Response {
+  check_is_not_admin(id)
+  (accounts, asker) = (access.accounts_to_manage(manager), manager.member.account_id)
+
+  // The caller's token is their account's current one, which was checked in this transaction.
+  var ancestors = tx.all<Int>("select unnest(token_ancestors) from {accounts} where id = {asker}")
+  ancestors.push_unique(asker)
+
   token = auth.new_token()
-  set_token(edit tx, manager, id, token.hash)
+  tx.must_change("""
+    update {accounts} set token_hash = {token.hash}, token_ancestors = {ancestors}::bigint[]
+    where id = {id}
+    """)
   http.json_with_token(201, "token", token)
 }
 
-// The account stays, since the book says who added what.
+// Whoever asks for a token sees it, and may keep it. So this also ends each one that descends from
+// any that the account has had. The account stays, since the book says who added what.
 fn revoke_token(manager: Manager, edit tx: Tx, id: Id<Accounts>) {
-  set_token(edit tx, manager, id, none)
+  check_is_not_admin(id)
+  tx.must_change("""
+    update {access.accounts_to_manage(manager)} set token_hash = null
+    where id = {id} or {id} = any(token_ancestors)
+    """)
 }
 
-fn set_token(edit tx: Tx, manager: Manager, id: Id<Accounts>, hash: [u8; 32]?) {
+fn check_is_not_admin(id: Id<Accounts>) {
   if id.value == access.admin_id {
     fail error.conflict("to change the admin's token, set ADMIN_TOKEN", code: "token_is_a_setting")
   }
-
-  accounts = access.accounts_to_manage(manager)
-  tx.must_change("update {accounts} set token_hash = {hash} where id = {id}")
 }

@@ -21,7 +21,8 @@ test "a manager adds an account, and a stranger can't" {
 test "only a manager hands out tokens, and a new token ends the last one" {
   with_server(() => {
     (ann, meg) = (hire("ann"), hire("meg", "manager"))
-    expect ann.get("/accounts").json_at("items.1") == `{"id":2,"name":"ann","role":"rep"}`
+    expect ann.get("/accounts").json_at("items.1")
+      == `{"id":2,"name":"ann","role":"rep","has_token":true}`
     expect ann.post("/accounts", `{"name":"Ann","role":"manager"}`).status() == 403
     expect ann.post("/accounts/3/token", "").status() == 403
     expect meg.post("/accounts/2/token", "").status() == 201

@@ -196,5 +196,11 @@ pub Migrations is db.Schema {
         """,
     ),
     db_rules.drop("value_is_final_again"),
+    // The accounts of all the tokens that this account's token descends from. Those that were made
+    // before this step descend from ADMIN_TOKEN alone.
+    db.step(
+      "add_token_ancestors",
+      "alter table account add token_ancestors bigint[] not null default array[1]",
+    ),
   ]
 }

@@ -199,6 +199,24 @@ test "a token that was stored for the admin stops working, and others don't" {
   })
 }
 
+test "a token from before descent was recorded descends from no account's, and can have heirs" {
+  old_tokens: Sql = """
+    insert into account (name, role, token_hash) values
+      ('Meg', 'manager', sha256('the token of Meg')), ('Bo', 'manager', sha256('the token of Bo')),
+      ('Ann', 'rep', null)
+    """
+  with_old_rows([old_tokens], () => {
+    meg = team.with_token("meg", "the token of Meg")
+    ann = team.with_token("ann", meg.post("/accounts/4/token", "").text_at("token"))
+    expect admin().post("/accounts/2/token", "").status() == 201
+    expect ann.get("/accounts").status() == 200
+
+    expect admin().delete("/accounts/2/token").status() == 204
+    expect ann.get("/accounts").status() == 401
+    expect team.with_token("bo", "the token of Bo").get("/accounts").status() == 200
+  })
+}
+
 test "a name that was stored with a Coptic capital matches the same name today" {
   old_name: Sql = """
     insert into contact default values;

@@ -30,6 +30,14 @@ claim never uses access.contacts_to_merge except [merges.merge]
 claim never uses access.contacts_to_opt_in except [mailing.opt_back_in]
 claim never uses access.contacts_to_write except [contacts.add_contact, mailing.opt_out]
 
+// Only these three write to an account, so no later route makes a token that has lost its
+// ancestors.
+claim never uses access.accounts_to_manage except [
+  accounts.add_account,
+  accounts.replace_token,
+  accounts.revoke_token,
+]
+
 fn add_routes(edit router: http.Router<access.Bearer>) {
   // Only the health check runs for someone who isn't signed in.
   claim before http.Router.adds(_, route, _) {

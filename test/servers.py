@@ -11,12 +11,12 @@ TOKEN = "a token for this script alone"
 PORTS = [int(os.environ["PORT"]), int(os.environ["PORT"]) + 1]
 
 
-def send(method, path, body=None, port=None):
+def send(method, path, body=None, port=None, token=TOKEN):
     request = urllib.request.Request(
         f"http://127.0.0.1:{port or random.choice(PORTS)}{path}",
         method=method,
         data=None if body is None else json.dumps(body, ensure_ascii=False, separators=",:").encode(),
-        headers={"authorization": f"Bearer {TOKEN}", "content-type": "application/json"},
+        headers={"authorization": f"Bearer {token}", "content-type": "application/json"},
     )
     try:
         reply = urllib.request.urlopen(request, timeout=60)
@@ -43,6 +43,10 @@ def wait_until_up(port):
 
 def add_contact(**fields):
     return call("POST", "/contacts", {"source": "web_form", **fields})["id"]
+
+
+def add_manager():
+    return call("POST", "/accounts", {"name": "Meg", "role": "manager"})["id"]
 
 
 def sql(statements):

@@ -4,7 +4,7 @@ import random
 import time
 from concurrent.futures import ThreadPoolExecutor
 
-from servers import PORTS, add_contact, call, run, send, sql
+from servers import PORTS, add_contact, add_manager, call, run, send, sql
 
 
 def race():
@@ -45,6 +45,27 @@ def race():
         assert [deal["id"] for deal in page["deals"]] == sorted(d for c, d in deals if c in group)
         listed = call("GET", f"/contacts/{id}/notes")["items"]
         assert sorted(note["id"] for note in listed) == sorted(n for c, n in notes if c in group)
+
+
+def token_race():
+    """Managers renew their own tokens as fast as they can, while the one who let them in is revoked."""
+    def renew(account, token):
+        for _ in range(2_000):
+            status, reply = send("POST", f"/accounts/{account}/token", token=token)
+            if status != 201:
+                return status
+            token = reply["token"]
+
+    for _ in range(10):
+        first, others = add_manager(), [add_manager() for _ in range(3)]
+        token = call("POST", f"/accounts/{first}/token")["token"]
+        tokens = [send("POST", f"/accounts/{id}/token", token=token)[1]["token"] for id in others]
+        with ThreadPoolExecutor(3) as callers:
+            ends = callers.map(renew, others, tokens)
+            time.sleep(0.05)
+            call("DELETE", f"/accounts/{first}/token")
+            assert list(ends) == [401] * 3
+    assert [account["id"] for account in call("GET", "/accounts")["items"] if account["has_token"]] == [1]
 
 
 def largest_texts():
@@ -115,4 +136,4 @@ def long_history():
     assert call("GET", f"/contacts/{busy}/duplicates")["items"] == []
 
 
-run(race, largest_texts, slow_suggestions, largest_merge, long_history)
+run(race, token_race, largest_texts, slow_suggestions, largest_merge, long_history)

@@ -17,3 +17,15 @@ test "a company that one rep adds is found by another" {
     expect bo.get("/companies?search=%25").json_at("items") == `[{"id":2,"name":"100% Wool"}]`
   })
 }
+
+test "a search of companies ignores accents" {
+  with_server(() => {
+    ann = hire("ann")
+    for name in ["Société Générale", "Acme"] {
+      _ = ann.post("/companies", "\{\"name\":\"{name}\"}")
+    }
+
+    expect ann.get("/companies?search=societe").json_at("items")
+      == `[{"id":1,"name":"Société Générale"}]`
+  })
+}

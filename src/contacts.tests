@@ -193,3 +193,17 @@ test "the best value shows behind many newer imports, older values, ties or anot
 
   expect_best_of([best, Run { ..crowd, is_long: true }])
 }
+
+test "a search ignores accents, whether or not they were typed as separate characters" {
+  with_server(() => {
+    for name in ["José Núñez", "Jose\u{301} Ruiz", "Jose Diaz"] {
+      _ = team.add_contact(team.admin(), "\"name\":\"{name}\"")
+    }
+
+    for word in ["jose", "JOSÉ", "jose\u{301}"] {
+      expect listed("search={word.percent_encode()}") == [1, 2, 3]
+    }
+
+    expect listed("search=nunez") == [1] and listed("search=se+nu") == [1]
+  })
+}

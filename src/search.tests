@@ -1,0 +1,93 @@
+// Both searches, on the same texts.
+import json
+import keys
+import random { Rng }
+import unicode
+import server/scenarios
+import ./team { admin, with_server }
+
+with scenarios
+with Keys, keys.KeyChecks = team.server_keys()
+
+// Adds a contact and a company with this name, and so they have the same id.
+fn add_both(name: Str) {
+  contact = json.object().text("source", "web_form").text("name", name).finish()
+  company = json.object().text("name", name).finish()
+  expect admin().post("/contacts", contact).int_at("id")
+    == admin().post("/companies", company).int_at("id")
+}
+
+fn expect_found(search: Str, ids: [Int]) {
+  for path in ["/contacts", "/companies"] {
+    page = admin().get("{path}?search={search.percent_encode()}")
+    expect List.filled_by(page.int_at("items.size"), i => page.int_at("items.{i}.id")) == ids
+  }
+}
+
+// Each row has ways to write one character. The last few mean something in a pattern.
+const spellings: List<List<Text>> = [
+  ["e", "E", "é", "É", "e\u{301}", "ệ", "e\u{323}\u{302}", "Ê\u{323}"],
+  ["n", "N", "ñ", "N\u{303}"],
+  ["i", "I", "İ", "ï", "i\u{308}"],
+  ["ø", "Ø", "ǿ", "ø\u{301}"],
+  ["α", "Α", "ά", "Ά", "ἄ", "α\u{301}"],
+  ["е", "Е", "ё", "е\u{308}"],
+  ["ש", "ש\u{5c1}\u{5b8}"],
+  ["하"],
+  ["한"],
+  ["%"],
+  ["_"],
+  ["\\"],
+  ["."],
+  ["["],
+]
+
+fn spell(edit rng: Rng, word: [Int]) -> Text {
+  var text = ""
+  for row in word { text.add(spellings[row][rng.below(spellings[row].size)]) }
+  text
+}
+
+fn has_part(word: [Int], part: [Int]) -> Bool {
+  List.filled_by(word.size, at => word[at..].first_items(part.size) == part).has(true)
+}
+
+test "a search finds just the names that have its characters, however either is spelled" {
+  var rng = random.new(each(1..=4))
+  words = List.filled_by(20, _ => List.filled_by(5, _ => rng.below(spellings.size)))
+  with_server(() => {
+    for word in words { add_both(spell(edit rng, word)) }
+    for word in words {
+      part = word[rng.below(word.size)..].first_items(rng.between(1, 4))
+      ids = List.filled_by(words.size, at => at + 1).filter(id => has_part(words[id - 1], part))
+      expect_found(spell(edit rng, part), ids)
+    }
+  })
+}
+
+test "every accented Latin, Greek and Cyrillic letter matches its parts, and its bare letter" {
+  letters = List.filled_by(0x2000, code => Char.of(u32(code)) else ' ').filter(letter => {
+    unicode.is_letter(letter)
+      and unicode.script(letter) is :latin | :greek | :cyrillic
+      and unicode.nfd("{letter}").char_count() > 1
+  })
+
+  expect letters.size > 700
+  with_server(() => {
+    for at, group in letters.chunks(70).list() {
+      whole = group.map(letter => "{letter}").join("")
+      bare = group.map(letter => "{unicode.nfd("{letter}").char_list()[0]}").join("")
+      forms = [whole, unicode.nfd(whole), bare]
+      for form in forms { add_both(form) }
+      for form in forms { expect_found(form, [3 * at + 1, 3 * at + 2, 3 * at + 3]) }
+    }
+  })
+}
+
+test "each ASCII character in a search stands for itself" {
+  marks = List.filled_by(127, code => Char(u8(code + 1))).filter(c => not unicode.is_letter(c))
+  with_server(() => {
+    for mark in marks { add_both("a{mark}b") }
+    for at, mark in marks { expect_found("a{mark}b", [at + 1]) }
+  })
+}

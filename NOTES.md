@@ -9,7 +9,6 @@
 - **Must a page show every deal, however many?** Here it does, so one person's page fails past about 100,000, and a merge into them is saved but answers with an error. The alternative is to page the deals.
 - **Which countries does the team dial from?** Here Russia's 8 and Australia's 0011 aren't known, so a team there misses duplicates whose numbers are typed that way. Each such country needs its own rule.
 - **Should spaces inside a name count?** Here they do, so "O Brien" misses "O'Brien", and "王小明" misses "王 小明". The alternative is a second key without them, and more false suggestions.
-- **Should a search be as forgiving as a suggestion?** Here it only ignores case, so "jose" doesn't find "José", nor does "José" if its accent was typed as a separate character. It doesn't look at a contact's company either.
 - **Should one rep's use be limited?** Here it isn't. Any rep can add rows without limit, remove any value for good, or keep others' `GET /duplicates` waiting.
 
 ## Rules that must always hold
@@ -35,6 +34,8 @@
 - A merge is done whole or not at all. It doesn't need to have been suggested.
 - Anyone on the team can mark two people as different, unless they're already merged.
 - Suggestions and searches use all of a person's values, including those that lost. People who are marked as different aren't suggested.
+- A search of contacts or of companies ignores case and accents, on both sides, whether or not an accent was typed as a separate character. Hebrew and Arabic vowel marks count as accents, and "й" matches "и". Letters such as ø and ß don't match o and ss. A search that's only accents finds any text.
+- A search of contacts doesn't look at their company.
 - A suggestion's score adds 4 for a shared email, 2 for a phone and 1 for a name.
 - Names match whatever their case, accents, punctuation, honorifics, middle initials and word order. An apostrophe, or a ´ or ` typed for one, joins its two sides and other punctuation parts them, so "O'Brien" matches "OBrien" and not "O Brien". An initial is one letter of any script but Chinese, Japanese or Korean. Nicknames and typos don't match.
 - Emails match whatever their case and "+tag", and at Gmail whatever their dots.

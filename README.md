@@ -92,6 +92,7 @@ A merge only points the duplicates' rows at the survivor. Values, deals, notes, 
 **Only tested:**
 - That the statements find the right rows: all of a person's contacts, values, deals, notes and marks, everyone who may be mailed, who holds an address, and the suggestions. That includes which 20 values are a field's newest, and which rows are the duplicates'. src/model.tests compares the pages and those lists with a plain model, on generated and long histories.
 - That names, emails and phones match as NOTES.md says, on examples and on drawn spellings, and that old keys are mended.
+- That searches ignore case and accents, on drawn spellings and on every accented Latin, Greek and Cyrillic letter below U+2000.
 - That tokens sign in the right people and end when they or an ancestor are revoked, that no reply tells an outsider of a contact, that a misspelled parameter is refused, and that no run of generated requests gets a 500.
 - That a merge is whole under crashes, lost replies and races. test/two_servers.py races two real copies, and merges 10,900 contacts at once.
 - That the shared lists work when one person has 400,000 values or 30,000 people in a row are held, and that slow lists of suggestions don't hold up an opt-out.

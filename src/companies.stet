@@ -9,6 +9,7 @@ import server/row_ids { Id }
 import server/verbs { Verbs }
 import ./access { Companies, Member }
 import ./inputs { Line, Paging }
+import ./search
 
 pub fn add_routes(edit router: http.Router<access.Bearer>) {
   router.change("POST /companies", add_company)
@@ -33,9 +34,7 @@ pub data Filter is http.Query { search: Line? = none }
 
 fn list_companies(member: Member, filter: Filter, paging: Paging) -> Page<Company> {
   var rows = access.companies(member)
-  if filter.search is some(part) {
-    rows = rows.where("name ilike '%' || {db.escape_like(part)} || '%'")
-  }
+  if filter.search is some(part) { rows = rows.where("name ~ {search.pattern(part)}") }
 
   db.page<Company>(rows, "id", paging.page())
 }

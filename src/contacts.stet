@@ -14,6 +14,7 @@ import ./deals { Deal }
 import ./details { Details }
 import ./inputs { Line, Paging }
 import ./people
+import ./search
 import ./values { Field, Value }
 
 pub fn add_routes(edit router: http.Router<access.Bearer>) {
@@ -86,7 +87,7 @@ fn list_contacts(member: Member, edit tx: Tx, filter: Filter, paging: Paging) ->
     rows = rows.where("""
       id in (
         select c.survivor_id from {contacts} c join {access.values(member)} v on v.contact_id = c.id
-        where v.text ilike '%' || {db.escape_like(part)} || '%')
+        where v.text ~ {search.pattern(part)})
       """)
   }
 

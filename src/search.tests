@@ -91,3 +91,11 @@ test "each ASCII character in a search stands for itself" {
     for at, mark in marks { expect_found("a{mark}b", [at + 1]) }
   })
 }
+
+test "no character is left out of its own plain form's class" {
+  for code in 0..0x110000 {
+    c = Char.of(u32(code)) else continue
+    plain = plain_form(c)
+    expect is_accent(c) or plain == c or (other_forms.get(plain) else "").contains("{c}")
+  }
+}

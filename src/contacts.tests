@@ -207,3 +207,21 @@ test "a search ignores accents, whether or not they were typed as separate chara
     expect listed("search=nunez") == [1] and listed("search=se+nu") == [1]
   })
 }
+
+test "the newest of 21 imported titles shows, though it was entered first, until one is confirmed" {
+  with_server(() => {
+    ann = hire("ann")
+    _ = team.add_contact(ann, `"name":"Pat"`)
+    for day in reverse 1..=21 {
+      body = json.object()
+        .text("source", "web_form")
+        .text("collected_at", "2026-03-{day.zero_pad(2)}T00:00:00Z")
+        .text("title", "T{day}")
+      expect ann.post("/contacts/1/values", body.finish()).status() == 200
+    }
+
+    expect ann.get("/contacts/1").text_at("title.text") == "T21"
+    buyer = `{"source":"web_form","trust":"confirmed","collected_at":"2025-06-01T00:00:00Z","title":"Buyer"}`
+    expect ann.post("/contacts/1/values", buyer).text_at("title.text") == "Buyer"
+  })
+}

@@ -61,10 +61,10 @@ A list returns up to 100 `items`, or `limit`. If there are more, pass its `next`
 
 ## What keeps the rules
 
-A merge only points the duplicates' rows at the survivor. Values, deals, notes, opt-outs and marks stay where they were added, and a page draws on all of a person's rows. Of each field's values, it reads the newest 20 confirmed ones and the newest 20 imported ones.
+A merge only points the duplicates' rows at the survivor. Values, deals, notes, opt-outs and marks stay where they were added, and a page draws on all of a person's rows. It reads the id and date of every value, and then the rest of each field's newest confirmed value and newest imported one.
 
 **Proved of the code that weighs and gathers rows:**
-- Each field shows one of the person's own values, with its source. Of those that were read, a confirmed one beats any imported one, and between equals the newest wins. The order of the values doesn't matter.
+- Each field shows one of the person's own values, with its source. However many they have, a confirmed one beats any imported one, and between equals the newest wins. The order of the values doesn't matter. This assumes that the database lists all of a person's values, and returns those that are asked for by id.
 - A person's fields and opt-out come from all of their rows that were read, and from nobody else's. They're opted out exactly when one of those contacts is.
 - Anyone else is held exactly when an opt-out was found for the email that their page shows, and nobody who's held is on `?opted_out=false` or `?opted_out=true`. Finding those opt-outs, and the lowest id among them, is only tested.
 - If a rep's details are accepted, each field becomes a row with its text, and with the source, trust and date that were sent or their defaults. That date is never in the future.
@@ -90,7 +90,7 @@ A merge only points the duplicates' rows at the survivor. Values, deals, notes, 
 **Checked on every call:** `GET /contacts?opted_out=` gives 500 sooner than list someone whose page says otherwise.
 
 **Only tested:**
-- That the statements find the right rows: all of a person's contacts, values, deals, notes and marks, everyone who may be mailed, who holds an address, and the suggestions. That includes which 20 values are a field's newest, and which rows are the duplicates'. src/model.tests compares the pages and those lists with a plain model, on generated and long histories.
+- That the statements find the right rows: all of a person's contacts, values, deals, notes and marks, everyone who may be mailed, who holds an address, and the suggestions. That includes which rows are the duplicates'. src/model.tests compares the pages and those lists with a plain model, on generated and long histories.
 - That names, emails and phones match as NOTES.md says, on examples and on drawn spellings, and that old keys are mended.
 - That searches ignore case and accents, on drawn spellings and on every accented Latin, Greek and Cyrillic letter below U+2000.
 - That tokens sign in the right people and end when they or an ancestor are revoked, that no reply tells an outsider of a contact, that a misspelled parameter is refused, and that no run of generated requests gets a 500.

@@ -1,7 +1,7 @@
 // A card is what the book says about one person now.
 import json { Json }
 import sql { Row }
-import ./values { Value }
+import ./values { Field, Value }
 
 // One of the contacts that make up a person: the survivor, or one that was merged into it.
 pub data Record is Json, Row { id: Int, opted_out: Bool, merged_at: Moment?, merged_by: Int? }
@@ -84,6 +84,8 @@ pub fn of_persons(
     }
   }
 
+  claim every card in result { card.shows_best_of(known) }
+
   var records_by_person = Map<Int, List<Record>>(), values_by_person = Map<Int, List<Value>>()
   for at, row in records {
     invariant every id: Int {
@@ -105,7 +107,14 @@ pub fn of_persons(
     own = records_by_person.get(id) else panic("a survivor is one of its own records")
 
     // Reps may have removed every value.
-    Card.of(id, own, values_by_person.get(id) else [], holders)
+    its_values = values_by_person.get(id) else []
+    prove every field: Field {
+      is_best(values.surviving(its_values, field), id, field, known)
+    } by {
+      survivor_is_best(its_values, id, field, known)
+    }
+
+    Card.of(id, own, its_values, holders)
   })
 }
 
@@ -115,4 +124,44 @@ spec fn records_for(person: Int, rows: [PersonsRecord]) -> [Record] {
 
 spec fn values_for(person: Int, rows: [PersonsValue]) -> [Value] {
   rows.filter(row => row.survivor_id == person).map(row => row.value)
+}
+
+pub spec fn Card.shows_best_of(self, rows: [PersonsValue]) -> Bool {
+  is_best(@name, @id, :name, rows)
+    and is_best(@email, @id, :email, rows)
+    and is_best(@phone, @id, :phone, rows)
+    and is_best(@title, @id, :title, rows)
+    and is_best(@company, @id, :company, rows)
+}
+
+// Rule 4. What's shown is one of the person's own values of the field, and none of the others beats
+// it.
+pub spec fn is_best(shown: Value?, person: Int, field: Field, rows: [PersonsValue]) -> Bool {
+  (if shown is some(value) {
+    value.field == field and any row in rows { row.survivor_id == person and row.value == value }
+  })
+    and every row in rows {
+      if row.survivor_id == person and row.value.field == field {
+        shown is some(value) and not beats(row.value, value)
+      }
+    }
+}
+
+spec fn beats(one: Value, other: Value) -> Bool {
+  if one.trust != other.trust { return one.trust == :confirmed }
+  one.collected_at > other.collected_at
+    or (one.collected_at == other.collected_at and one.id > other.id)
+}
+
+proof fn survivor_is_best(own: [Value], person: Int, field: Field, rows: [PersonsValue]) {
+  require own == values_for(person, rows), own.size <= Size.max_items()
+  claim is_best(values.surviving(own, field), person, field, rows)
+
+  prove every row in rows {
+    if row.survivor_id == person { own.has(row.value) }
+  }
+
+  prove every value in own {
+    any row in rows { row.survivor_id == person and row.value == value }
+  }
 }

@@ -18,10 +18,13 @@ import ./search
 import ./values { Field, Value }
 
 pub fn add_routes(edit router: http.Router<access.Bearer>) {
-  router.change_then("POST /contacts", add_contact, created_page)
-  router.query("GET /contacts", list_contacts)
-  router.query("GET /contacts/:id", show_page)
-  router.change_then("POST /contacts/:id/values", add_values, updated_page)
+  router.with(people.reads_cards, group => {
+    group.change_then("POST /contacts", add_contact, created_page)
+    group.query("GET /contacts", list_contacts)
+    group.query("GET /contacts/:id", show_page)
+    group.change_then("POST /contacts/:id/values", add_values, updated_page)
+  })
+
   router.query("GET /contacts/:id/values", list_values)
   router.change("DELETE /contacts/:id/values/:value_id", remove_value)
 }

@@ -13,9 +13,12 @@ import server/verbs { Verbs }
 import ./access { Contacts, Manager, Member }
 import ./contacts { Changed }
 import ./differences
+import ./people
 
 pub fn add_routes(edit router: http.Router<access.Bearer>) {
-  router.change_then("POST /contacts/:id/merge", merge, contacts.page_for_manager)
+  router.with(people.reads_cards, group => {
+    group.change_then("POST /contacts/:id/merge", merge, contacts.page_for_manager)
+  })
 }
 
 data Duplicates is Json { duplicate_ids: List<Int> }

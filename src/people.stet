@@ -3,9 +3,11 @@
 import error
 import sql
 import server/db { Tx }
+import server/http
 import server/row_ids { Id }
 import ./access { Contacts, Member }
 import ./cards { Card, Holders, PersonsRecord, PersonsValue }
+import ./rivals { Rivals }
 
 // Returns the survivor, so that a merged contact's id goes on working. Fails with 404 if there's no
 // such contact.
@@ -18,36 +20,71 @@ pub fn records_of(member: Member, person: Id<Contacts>) -> sql.Rows<Contacts> {
   access.contacts(member).where("survivor_id = {person}")
 }
 
-pub fn values_of(member: Member, persons: [Int]) -> sql.Rows<PersonsValue> {
+fn all_values(member: Member) -> sql.Rows<PersonsValue> {
   """
     select survivor_id, field_value.id, contact_id, field, coalesce(text, company.name) as text,
       company_id, source, trust, collected_at, added_by, match_key
     from {access.values(member)}
     join {access.contacts(member)} on contact.id = contact_id
     left join {access.companies(member)} on company.id = company_id
-    where survivor_id = any({persons})
     """
 }
 
-// A person's history has no limit, and one long one mustn't stop a list that everyone reads. So a
-// card only weighs this many of the newest values of each field and trust. No older one could win.
-const max_contenders = 20
+pub fn values_of(member: Member, persons: [Int]) -> sql.Rows<PersonsValue> {
+  all_values(member).where("survivor_id = any({persons})")
+}
+
+// For the routes that call `cards_of`. Weighing two million values takes the usual 250 ms, and so
+// does passing over some thousands of people who are held.
+pub const reads_cards = http.Options { cpu: 2s }
 
 // Returns a card for each of these survivors, in the same order.
 pub fn cards_of(edit tx: Tx, member: Member, persons: [Int]) -> List<Card> {
+  // Whatever is stored, each field shows the best of all the person's values, if the two statements
+  // return what they're asked for.
+  claim every stored: List<PersonsValue> {
+    if succeeds
+        and (every read_rivals(_, _, asked) returned groups {
+          if asked == persons { rivals.are_all_of(groups, stored) }
+        })
+        and (every read_values(_, _, ids) returned rows {
+          rivals.are_read_from(rows, ids, stored)
+        }) {
+      every card in result { card.shows_best_of(stored) }
+    }
+  }
+
   records = tx.all<PersonsRecord>(
     "select * from {access.contacts(member)} where survivor_id = any({persons}) order by id"
   )
-  known = tx.all<PersonsValue>("""
-    select * from (
-      select *, row_number() over (
-        partition by survivor_id, field, trust order by collected_at desc, id desc) as place
-      from {values_of(member, persons)} v) ranked
-    where place <= {max_contenders}
-    """)
+  groups = read_rivals(edit tx, member, persons)
+  known = read_values(edit tx, member, rivals.contenders(groups))
   emails = known.filter(row => row.value.field == :email)
   holders = holders_of(edit tx, member, emails.filter_map(row => copy row.value.match_key))
-  cards.of_persons(persons, records, known, holders)
+  made = cards.of_persons(persons, records, known, holders)
+  prove every stored: List<PersonsValue> {
+    every card in made {
+      if rivals.are_all_of(groups, stored)
+          and rivals.are_read_from(known, rivals.contenders(groups), stored) {
+        card.shows_best_of(stored)
+      }
+    }
+  } by {
+    rivals.no_winner_is_left_out(stored, groups, known, card)
+  }
+
+  made
+}
+
+fn read_rivals(edit tx: Tx, member: Member, persons: [Int]) -> List<Rivals> {
+  tx.all<Rivals>("""
+    select survivor_id, field, trust, array_agg(id) as ids, array_agg(collected_at) as times
+    from {values_of(member, persons)} v group by survivor_id, field, trust
+    """)
+}
+
+fn read_values(edit tx: Tx, member: Member, ids: [Int]) -> List<PersonsValue> {
+  tx.all<PersonsValue>("select * from {all_values(member)} v where id = any({ids})")
 }
 
 data Holder is sql.Row { address: Text, survivor_id: Int }

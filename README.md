@@ -66,7 +66,7 @@ A merge only points the duplicates' rows at the survivor. Values, deals, notes, 
 **Proved of the code that weighs and gathers rows:**
 - Each field shows one of the person's own values, with its source. However many they have, a confirmed one beats any imported one, and between equals the newest wins. The order of the values doesn't matter. This assumes that the database lists all of a person's values, and returns those that are asked for by id.
 - A person's fields and opt-out come from all of their rows that were read, and from nobody else's. They're opted out exactly when one of those contacts is.
-- Anyone else is held exactly when an opt-out was found for the email that their page shows, and nobody who's held is on `?opted_out=false` or `?opted_out=true`. Finding those opt-outs, and the lowest id among them, is only tested.
+- The email that anyone else's page shows is always looked up, and they're held exactly when that finds an opt-out. Nobody who's held is on `?opted_out=false` or `?opted_out=true`. Finding those opt-outs, and the lowest id among them, is only tested.
 - If a rep's details are accepted, each field becomes a row with its text, and with the source, trust and date that were sent or their defaults. That date is never in the future.
 - The check before a merge only refuses a group that has both sides of a mark. A merge that it allows leaves apart every marked pair that it was given.
 - The digits of a phone number that begins with "+" get the same key whatever the team's country is. That they get the right one is only tested.

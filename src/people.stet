@@ -54,6 +54,19 @@ pub fn cards_of(edit tx: Tx, member: Member, persons: [Int]) -> List<Card> {
     }
   }
 
+  // The email that a card shows is always looked up, and a card is held if that finds an opt-out.
+  claim if succeeds {
+    any holders_of(_, _, asked) returned holders {
+      every card in result {
+        if not card.opted_out and card.email?.match_key is some(address) {
+          asked.has(address) and card.mail_held_by == holders.get(address)
+        } else {
+          card.mail_held_by is none
+        }
+      }
+    }
+  }
+
   records = tx.all<PersonsRecord>(
     "select * from {access.contacts(member)} where survivor_id = any({persons}) order by id"
   )

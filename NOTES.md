@@ -1,15 +1,7 @@
 # Notes
 
 ## Open questions
-- **What makes a value "confirmed"?** The spec names three sources, and doesn't say which are confirmed. Here a value from a phone call is confirmed, and any other is imported, unless the rep says otherwise.
-- **Does "newer" mean collected later, or typed in later?** Here it's collected later, so a box of old trade show cards doesn't replace last week's details.
-- **Can someone who opted out ask for mail again?** Here they can, but only a manager may record it.
-- **Can a mistaken merge, or a mistaken mark of "different", be taken back?** Here neither can, since the spec says "never" and has no undo.
-- **Which deals are "related" to a contact?** Here they're the deals of that contact and of every contact merged into it. A colleague's deals at the same company aren't.
-- **Must a page show every deal, however many?** Here it does, so one person's page fails past about 100,000, and a merge into them is saved but answers with an error. The alternative is to page the deals.
-- **Which countries does the team dial from?** Here Russia's 8 and Australia's 0011 aren't known, so a team there misses duplicates whose numbers are typed that way. Each such country needs its own rule.
-- **Should spaces inside a name count?** Here they do, so "O Brien" misses "O'Brien", and "王小明" misses "王 小明". The alternative is a second key without them, and more false suggestions.
-- **Should one rep's use be limited?** Here it isn't. Any rep can add rows without limit, remove any value for good, or keep others' `GET /duplicates` waiting.
+None.
 
 ## Rules that must always hold
 1. If any merged contact had opted out of mail, the survivor is opted out too.
@@ -26,22 +18,29 @@
 - Someone who hasn't opted out is *held* while the email that their page shows matches any email, surviving or not, of someone who has. Emails match as they do for suggestions, and a mark of "different" doesn't lift a hold.
 - A held person's `opted_out` is false, and they're on neither `?opted_out=false` nor `?opted_out=true`. Their `mail_held_by` is the lowest id among the opted-out survivors who hold them, and anyone else's is null.
 - Only a manager may remove an email of someone who has opted out, since that could lift a hold. A rep gets 403.
+- Someone who opted out can ask for mail again, but only a manager may record it.
+- A value from a phone call is confirmed, and any other is imported, unless the rep says otherwise.
+- "Newer" means collected later, so a box of old trade show cards doesn't replace last week's details.
 - Values are weighed in the same way without a merge, so a later import doesn't replace a confirmed value. To correct one, add another confirmed value, or remove the wrong one.
 - If two values tie on trust and time, the one that was entered last wins.
 - `collected_at` is the time of the request unless it's sent. One in the future, or before 1970, is refused.
 - A merged contact's id leads to its survivor on every route but a merge. That refuses it, since the manager may not have seen who it now stands for.
 - The `contact_id` of a value, a deal or a note is the contact that it was added to, and a merge doesn't change it. A deal's `survivor_id` is whose it is now.
+- A page's deals are those of the contact and of every contact merged into it. A colleague's deals at the same company aren't.
+- Neither a merge nor a mark of "different" can be taken back.
 - A merge is done whole or not at all. It doesn't need to have been suggested.
 - Anyone on the team can mark two people as different, unless they're already merged.
 - Suggestions and searches use all of a person's values, including those that lost. People who are marked as different aren't suggested.
 - A search of contacts or of companies ignores case and accents, on both sides, whether or not an accent was typed as a separate character. Hebrew and Arabic vowel marks count as accents, and "й" matches "и". Letters such as ø and ß don't match o and ss. A search that's only accents finds any text.
 - A search of contacts doesn't look at their company.
 - A suggestion's score adds 4 for a shared email, 2 for a phone and 1 for a name.
-- Names match whatever their case, accents, punctuation, honorifics, middle initials and word order. An apostrophe, or a ´ or ` typed for one, joins its two sides and other punctuation parts them, so "O'Brien" matches "OBrien" and not "O Brien". An initial is one letter of any script but Chinese, Japanese or Korean. Nicknames and typos don't match.
+- Names match whatever their case, accents, punctuation, honorifics, middle initials and word order. An apostrophe, or a ´ or ` typed for one, joins its two sides and other punctuation parts them, so "O'Brien" matches "OBrien" and not "O Brien". An initial is one letter of any script but Chinese, Japanese or Korean. Spaces inside a name count, so "王小明" misses "王 小明". Nicknames and typos don't match.
 - Emails match whatever their case and "+tag", and at Gmail whatever their dots.
-- Phones match in international form, and their extensions have to match too. A zero after the country code is ignored, even in Italy. The only dialing prefixes that are known are 0 and 00, and in North America 1 and 011. A number keeps the country that it was read in when it was entered.
+- Phones match in international form, and their extensions have to match too. A zero after the country code is ignored, even in Italy. The only dialing prefixes that are known are 0 and 00, and in North America 1 and 011, so a number that's typed with Russia's 8 or Australia's 0011 misses its duplicates. A number keeps the country that it was read in when it was entered.
 - An email that isn't an address is refused, and so is a phone with words in it, or with under 5 or over 18 digits.
 - A name in a query string that the route doesn't read is refused with 400, as one in a body is. A route that takes no body ignores one.
 - A name, a title, an email or a phone has up to 300 characters, which can't all be spaces but may all be invisible. A request has up to 64 KiB.
 - A deal has one contact, and its amount is in cents of the team's one currency, up to 15 digits.
+- A page's deals aren't paged, so one person's page fails past about 100,000, and a merge into them is then saved but answers with an error.
+- Reps have no quota. Any rep can add rows without limit, remove for good any value but an opted-out person's email, or keep others' `GET /duplicates` waiting.
 - Contacts, companies, deals and notes can't be deleted, and notes and companies can't be edited. Companies aren't merged, and two may have one name.

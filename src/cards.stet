@@ -156,12 +156,4 @@ spec fn beats(one: Value, other: Value) -> Bool {
 proof fn survivor_is_best(own: [Value], person: Int, field: Field, rows: [PersonsValue]) {
   require own == values_for(person, rows), own.size <= Size.max_items()
   claim is_best(values.surviving(own, field), person, field, rows)
-
-  prove every row in rows {
-    if row.survivor_id == person { own.has(row.value) }
-  }
-
-  prove every value in own {
-    any row in rows { row.survivor_id == person and row.value == value }
-  }
 }

@@ -20,8 +20,6 @@ fn Rivals.newest(self) -> Size {
 
   var best = 0
   for at in 1..@ids.size {
-    invariant 0 <= best < at and every earlier in 0..at { @age_order(earlier) <= @age_order(best) }
-
     if @age_order(at) > @age_order(best) { best = at }
   }
 
@@ -78,6 +76,7 @@ pub proof fn no_winner_is_left_out(
   require card.shows_best_of(rows)
   claim card.shows_best_of(stored)
 
+  // Each stored value has a rival among those that were read which is at least as new.
   prove every row in stored {
     any kept in rows {
       kept.survivor_id == row.survivor_id

@@ -41,6 +41,6 @@ None.
 - A name in a query string that the route doesn't read is refused with 400, as one in a body is. A route that takes no body ignores one.
 - A name, a title, an email or a phone has up to 300 characters, which can't all be spaces but may all be invisible. A request has up to 64 KiB.
 - A deal has one contact, and its amount is in cents of the team's one currency, up to 15 digits.
-- A page's deals aren't paged, so one person's page fails past about 100,000, and a merge into them is then saved but answers with an error.
+- A page's deals aren't paged, so one person's page can fail past about a million, and a merge into them is then saved but answers with an error.
 - Reps have no quota. Any rep can add rows without limit, remove for good any value but an opted-out person's email, or keep others' `GET /duplicates` waiting.
 - Contacts, companies, deals and notes can't be deleted, and notes and companies can't be edited. Companies aren't merged, and two may have one name.

@@ -34,9 +34,9 @@ pub fn values_of(member: Member, persons: [Int]) -> sql.Rows<PersonsValue> {
   all_values(member).where("survivor_id = any({persons})")
 }
 
-// For the routes that call `cards_of`. Weighing two million values takes the usual 250 ms, and so
-// does passing over some thousands of people who are held.
-pub const reads_cards = http.Options { cpu: 2s }
+// For the routes that call `cards_of`. The usual limits only cover about two million values, or
+// passing over some thousands of people who are held.
+pub const reads_cards = http.Options { cpu: 2s, memory: 1 << 30 }
 
 // Returns a card for each of these survivors, in the same order.
 pub fn cards_of(edit tx: Tx, member: Member, persons: [Int]) -> List<Card> {

@@ -65,8 +65,8 @@ A merge only points the duplicates' rows at the survivor. Values, deals, notes, 
 
 **Proved of the code that weighs and gathers rows:**
 - Each field shows one of the person's own values, with its source. However many they have, a confirmed one beats any imported one, and between equals the newest wins. The order of the values doesn't matter. This assumes that the database lists all of a person's values, and returns those that are asked for by id.
-- A person's fields and opt-out come from all of their rows that were read, and from nobody else's. They're opted out exactly when one of those contacts is.
-- The email that anyone else's page shows is always looked up, and they're held exactly when that finds an opt-out. Nobody who's held is on `?opted_out=false` or `?opted_out=true`. Finding those opt-outs, and the lowest id among them, is only tested.
+- A person's fields and opt-out come from the rows that were read for them, and from nobody else's. They're opted out exactly when one of those contacts is.
+- The email that anyone else's page shows is always looked up, and they're held exactly when that finds an opt-out. Nobody who's held is on the mailing list. Finding those opt-outs and the lowest id among them is only tested, and so is that the list leaves nobody else out.
 - If a rep's details are accepted, each field becomes a row with its text, and with the source, trust and date that were sent or their defaults. That date is never in the future.
 - The check before a merge only refuses a group that has both sides of a mark. A merge that it allows leaves apart every marked pair that it was given.
 - The digits of a phone number that begins with "+" get the same key whatever the team's country is. That they get the right one is only tested.
@@ -92,6 +92,7 @@ A merge only points the duplicates' rows at the survivor. Values, deals, notes, 
 **Only tested:**
 - That the statements find the right rows: all of a person's contacts, values, deals, notes and marks, everyone who may be mailed, who holds an address, and the suggestions. That includes which rows are the duplicates'. src/model.tests compares the pages and those lists with a plain model, on generated and long histories.
 - That names, emails and phones match as NOTES.md says, on examples and on drawn spellings, and that old keys are mended.
+- That a rep can't remove an opted-out person's email.
 - That searches ignore case and accents, on drawn spellings and on every accented Latin, Greek and Cyrillic letter below U+2000.
 - That tokens sign in the right people and end when they or an ancestor are revoked, that no reply tells an outsider of a contact, that a misspelled parameter is refused, and that no run of generated requests gets a 500.
 - That a merge is whole under crashes, lost replies and races. test/two_servers.py races two real copies, and merges 10,900 contacts at once.

@@ -1,7 +1,8 @@
 # Notes
 
 ## Open questions
-None.
+- Should a name that suggestions can't match, such as "Dr." or "???", count as a name in an import? By the ticket its row would be added again each time, which breaks rule 10. For now it's a name, and in an import it matches just the same text.
+- Should an import take a note that's too long for `POST /contacts/:id/notes`? For now it's dropped, as a cell that the book would refuse.
 
 ## Rules that must always hold
 1. If any merged contact had opted out of mail, the survivor is opted out too.
@@ -13,6 +14,9 @@ None.
 7. A merged contact stays with its survivor, and so do its opt-out, deals and notes.
 8. The mailing list, which is `GET /contacts?opted_out=false`, has exactly the people who are neither opted out nor held. So it never shows an opted-out person's address.
 9. Once an account's token is revoked, no token that descends from it, or from an earlier one of that account, works again.
+10. Importing a file again with the same query, straight afterward or at the same moment, changes nothing more.
+11. An import is saved whole or not at all, and a preview saves nothing.
+12. An import merges nobody and opts nobody back in, and leaves no address from a row that says yes on the mailing list.
 
 ## Other rules
 - Someone who hasn't opted out is *held* while the email that their page shows matches any email, surviving or not, of someone who has. Emails match as they do for suggestions, and a mark of "different" doesn't lift a hold.
@@ -39,8 +43,15 @@ None.
 - Phones match in international form, and their extensions have to match too. A zero after the country code is ignored, even in Italy. The only dialing prefixes that are known are 0 and 00, and in North America 1 and 011, so a number that's typed with Russia's 8 or Australia's 0011 misses its duplicates. A number keeps the country that it was read in when it was entered.
 - An email that isn't an address is refused, and so is a phone with words in it, or with under 5 or over 18 digits.
 - A name in a query string that the route doesn't read is refused with 400, as one in a body is. A route that takes no body ignores one.
-- A name, a title, an email or a phone has up to 300 characters, which can't all be spaces but may all be invisible. A request has up to 64 KiB.
+- A name, a title, an email or a phone has up to 300 characters, which can't all be spaces but may all be invisible. A request has up to 64 KiB, apart from an import.
 - A deal has one contact, and its amount is in cents of the team's one currency, up to 15 digits.
 - A page's deals aren't paged, so one person's page can fail past about a million, and a merge into them is then saved but answers with an error.
 - Reps have no quota. Any rep can add rows without limit, remove for good any value but an opted-out person's email, or keep others' `GET /duplicates` waiting.
 - Contacts, companies, deals and notes can't be deleted, and notes and companies can't be edited. Companies aren't merged, and two may have one name.
+- An import's row is blank if every cell is, however many it has. Blank rows count toward the 5,000, and a blank row 1 is no header. A row with only dropped or ignored cells is reported as `too_little`.
+- `first_name` and `last_name` are joined before they're checked, and are dropped together, as "name".
+- `ignore` matches a heading as known columns are matched, and may name one that the file doesn't have. A column with no heading needs an empty `ignore=`.
+- A file that isn't UTF-8 is refused, and so is a blank `preview` or `trust`.
+- In an import, a *nameless* person has no name among their values. Marks of "different" don't change whom a row fits.
+- A new note or opt-out is enough to make a row `updated`.
+- A repeated import can report a row as `ambiguous` that it placed before, if later rows gave its details to someone else. If that row says yes, the repeat is refused.

@@ -31,14 +31,14 @@ pub fn Details.names_someone(self) -> Bool {
 }
 
 // One field's part of the details.
-data Entry is Row {
+pub data Entry is Row {
   field: Field,
   text: Text? = none,
   company_id: Id<Companies>? = none,
   match_key: Text? = none,
 }
 
-fn typed(field: Field, text: Str, take match_key: Text?) -> Entry {
+pub fn typed(field: Field, text: Str, take match_key: Text?) -> Entry {
   Entry { field, text: unicode.trim(text), match_key }
 }
 

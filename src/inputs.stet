@@ -2,6 +2,9 @@
 import unicode
 import server/owned
 
+// For every route but an import.
+pub const max_body = 65_536
+
 // Reads a list's `after` and `limit` from the query string.
 pub type Paging = owned.Wanted<100>
 

@@ -17,6 +17,7 @@ import ./database
 import ./deals
 import ./details
 import ./differences
+import ./inputs
 import ./mailing
 import ./match_keys
 import ./merges
@@ -75,7 +76,7 @@ pub fn main() {
   }
 
   home_country: match_keys.CountryCode = settings.int("PHONE_COUNTRY_CODE", 1, 999) else 1
-  http_config = http.Config { max_body: 65_536, staff_role: Int(Role.manager) }
+  http_config = http.Config { max_body: inputs.max_body, staff_role: Int(Role.manager) }
 
   // Check the settings first, since a migration can't be undone.
   http_config.validate(host)

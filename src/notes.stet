@@ -21,6 +21,11 @@ type NoteText = Text where not unicode.trim(it).is_empty(), "can't be blank"
 
 data NewNote is Json { text: NoteText }
 
+// Whether a request could add this note.
+pub fn would_accept(text: Str) -> Bool {
+  NoteText.of(text) is some(note) and json.encode(NewNote { text: note }).size <= inputs.max_body
+}
+
 data Note is Json, Row {
   id: Id<Notes>,
   contact_id: Int,

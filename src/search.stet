@@ -13,6 +13,18 @@ pub fn pattern(search: Str) -> Text {
   classes.join("[{accents}]*")
 }
 
+// Two texts have the same plain text if a search can't tell them apart.
+pub fn plain_text(text: Str) -> Text {
+  if text.is_ascii() { return text.lower_ascii() }
+
+  var plain = ""
+  for c in text.chars {
+    if not is_accent(c) { plain.push_char(plain_form(c)) }
+  }
+
+  plain
+}
+
 // These are the marks that names are matched without.
 fn is_accent(c: Char) -> Bool {
   unicode.category(c) == :nonspacing_mark and text_search.fold("{c}").is_empty()

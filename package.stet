@@ -7,11 +7,11 @@ limits src/main.stet
 
   // One file says which rows a statement can reach. Plain SQL can reach any.
   only src/access may use server/tables
-  only src/contacts, src/mailing may use src/access.contacts_to_write
+  only src/contacts, src/import_tables, src/mailing may use src/access.contacts_to_write
   only src/mailing may use src/access.contacts_to_opt_in
   only src/merges may use src/access.contacts_to_merge
   only src/deals may use src/access.deals
-  only src/notes may use src/access.notes
+  only src/import_tables, src/notes may use src/access.notes
   only src/rekeying may use src/access.names_to_rekey
   only src/main may use src/rekeying.stet
   nobody may use db.unchecked

@@ -92,21 +92,35 @@ spec fn Details.holds(self, entry: Entry) -> Bool {
 }
 
 // A date in the future would beat every later correction, and one before 1970 is a slip.
-fn Details.collection_time(self, now: Moment) -> Moment? {
-  claim if result is some(time) { time <= now and time == (@collected_at else now) }
-  claim (result is not none) == (Moment.epoch() <= (@collected_at else now) <= now)
+fn collection_time(sent: Moment?, now: Moment) -> Moment? {
+  claim if result is some(time) { time <= now and time == (sent else now) }
+  claim (result is not none) == (Moment.epoch() <= (sent else now) <= now)
 
-  time = @collected_at else now
+  time = sent else now
   if Moment.epoch() <= time <= now { time } else { none }
 }
 
-data NewValue is Row {
+// Where all of one request's values came from.
+pub data Origin { source: Source, trust: Trust, collected_at: Moment }
+
+pub fn Origin.of(source: Source, trust: Trust?, sent_time: Moment?, now: Moment) -> Origin {
+  time = collection_time(sent_time, now)
+  collected_at = error.check_field("collected_at", time, "has to be between 1970 and now")
+  Origin { source, trust: trust else source.usual_trust, collected_at }
+}
+
+pub data NewValue is Row {
   contact_id: Id<Contacts>,
   entry: Entry,
   source: Source,
   trust: Trust,
   collected_at: Moment,
   added_by: Int,
+}
+
+pub fn Origin.value(self, contact_id: Id<Contacts>, take entry: Entry, added_by: Int) -> NewValue {
+  Origin { source, trust, collected_at } = self
+  NewValue { contact_id, entry, source, trust, collected_at, added_by }
 }
 
 // Returns the rows to save.
@@ -150,12 +164,8 @@ fn Details.new_values(
 
   entries = @entries(home)
   error.check(not entries.is_empty(), "send at least one field")
-  time = @collection_time(now)
-  collected_at = error.check_field("collected_at", time, "has to be between 1970 and now")
-  trust = @trust else @source.usual_trust
-  entries.map(entry => {
-    NewValue { contact_id, entry, source: @source, trust, collected_at, added_by }
-  })
+  origin = Origin.of(@source, @trust, @collected_at, now)
+  entries.map(entry => origin.value(contact_id, entry, added_by))
 }
 
 pub fn save(edit tx: Tx, member: Member, contact_id: Id<Contacts>, details: Details) {

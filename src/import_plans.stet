@@ -64,10 +64,7 @@ fn skip(badge: Badge, outcome: Outcome, take people: List<Ref>) -> Placed {
 }
 
 fn Plan.give(edit self, person: Ref, badge: Badge) {
-  if badge.name is some(name) { @learn(person, :value(name)) }
-  if badge.email is some(email) { @learn(person, :value(email)) }
-  if badge.phone is some(phone) { @learn(person, :value(phone)) }
-  if badge.title is some(title) { @learn(person, :value(title)) }
+  for entry in badge.entries() { @learn(person, :value(entry)) }
   if badge.company is some(name) { @learn(person, :company(@company_named(name))) }
   if badge.note is some(note) { @learn(person, :note(note)) }
   if badge.opts_out { @learn(person, :opt_out) }

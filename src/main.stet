@@ -17,6 +17,7 @@ import ./database
 import ./deals
 import ./details
 import ./differences
+import ./imports
 import ./inputs
 import ./mailing
 import ./match_keys
@@ -26,10 +27,15 @@ import ./query_names
 import ./rekeying
 import ./suggestions
 
-// Only these four handlers write to a contact's row, whatever routes are added.
+// Only these four handlers and an import write to a contact's row, whatever routes are added.
 claim never uses access.contacts_to_merge except [merges.merge]
 claim never uses access.contacts_to_opt_in except [mailing.opt_back_in]
-claim never uses access.contacts_to_write except [contacts.add_contact, mailing.opt_out]
+
+claim never uses access.contacts_to_write except [
+  contacts.add_contact,
+  mailing.opt_out,
+  imports.import_file,
+]
 
 // Only these three write to an account, so no later route makes a token that has lost its
 // ancestors.
@@ -56,6 +62,7 @@ fn add_routes(edit router: http.Router<access.Bearer>) {
   accounts.add_routes(edit router)
   companies.add_routes(edit router)
   contacts.add_routes(edit router)
+  imports.add_routes(edit router)
   merges.add_routes(edit router)
   mailing.add_routes(edit router)
   differences.add_routes(edit router)

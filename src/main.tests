@@ -61,6 +61,7 @@ fn set_up_team(name: Str) -> Customer {
     _ = team.mark_different(rep, ids[0], other)
   }
 
+  _ = team.import_rows(rep, "name,phone,company,note / {name},415 555 0100,{name},{name}")
   _ = merge(manager, ids[0], [ids[2], ids[6]])
   _ = rep.put("/contacts/{ids[0]}/opt-out", "")
   for path in ["/accounts", "/companies", "/contacts", "/deals", "/duplicates"] {

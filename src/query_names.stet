@@ -8,6 +8,7 @@ import ./access { Bearer }
 import ./companies
 import ./contacts
 import ./deals
+import ./imports
 import ./inputs { Paging }
 import ./suggestions
 
@@ -26,6 +27,7 @@ const names_by_route: Map<Text, List<Text>> = Map.of_pairs([
   ("GET /contacts/:id/different-from", names<Paging>()),
   ("GET /deals", names<deals.Filter>() + names<Paging>()),
   ("GET /duplicates", names<suggestions.Filter>() + names<suggestions.PairPaging>()),
+  ("POST /imports", names<imports.Query>()),
 ])
 
 fn check_query(request: http.Request, pattern: Str) {

@@ -29,6 +29,10 @@ pub data Badge {
   dropped: List<Column> = [],
 }
 
+pub fn Badge.entries(self) -> List<Entry> {
+  [@name, @email, @phone, @title].filter_map(entry => copy entry)
+}
+
 // Returns the rows that aren't blank.
 pub fn badges(file: [u8], ignore: [Text], home: Home) -> List<Badge> {
   rows = trimmed_rows(file)

@@ -56,3 +56,11 @@ pub fn add_deal(rep: TestClient, contact: Int, title: Str) -> Reply {
 pub fn add_note(rep: TestClient, contact: Int, text: Str) -> Reply {
   rep.post("/contacts/{contact}/notes", json.object().text("text", text).finish())
 }
+
+pub const show_query: Str = "source=trade_show&collected_at=2026-06-01T00:00:00Z"
+
+// The file's rows may be written between slashes.
+pub fn import_rows(rep: TestClient, file: Str, query: Str = show_query) -> Reply {
+  client = rep.with_header("content-type", "text/csv")
+  client.call_with_bytes("POST", "/imports?{query}", file.replace(" / ", "\n"))
+}

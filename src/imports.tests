@@ -1,0 +1,177 @@
+import keys
+import server/scenarios { Reply, anonymous }
+import server/test_db
+import ./team { admin, hire, import_rows, show_query, with_server }
+
+with scenarios
+with Keys, keys.KeyChecks = team.server_keys()
+
+fn add_earlier(fields: Str, source: Str = "web_form") {
+  _ = team.add_contact(admin(), "{fields},\"collected_at\":\"2026-01-01T00:00:00Z\"", source)
+}
+
+// Such as "2 added [1] / 3 too_little []".
+fn outcomes(reply: Reply) -> Text {
+  expect reply.status() == 200
+  rows = json.decode<Report>(reply.body).rows
+  rows.map(row => "{row.row} {row.outcome.name} {json.encode(row.contact_ids)}").join(" / ")
+}
+
+fn page(id: Int) -> Reply { admin().get("/contacts/{id}") }
+fn size_of(list: Str) -> Int { admin().get(list).int_at("items.size") }
+
+fn whole_book() -> Text {
+  rows = test_db.rows("""
+    select t::text from contact t union all select t::text from field_value t
+    union all select t::text from company t union all select t::text from note t order by 1
+    """)
+  "{rows}"
+}
+
+fn is_refused(reply: Reply, naming: Str) -> Bool {
+  reply.status() == 400 and reply.body.contains(naming)
+}
+
+test "a known person's row is weighed as always, and is only saved once" {
+  with_server(() => {
+    add_earlier(`"name":"Pat Lee","email":"pat@example.com","title":"Buyer"`, "phone_call")
+    rep = hire("rep")
+    file = """
+      Name,Email,Phone,Title
+      "LEE, Pat",PAT+expo@example.com,415 555 0100,Intern
+      Ann Wu,ann@example.com,,CTO
+      """
+    reply = import_rows(rep, file)
+    expect outcomes(reply) == "2 updated [1] / 3 added [2]"
+    expect reply.json_at("counts")
+      == `{"added":1,"updated":1,"unchanged":0,"ambiguous":0,"too_little":0}`
+    pat = page(1)
+    expect pat.text_at("name.text") == "Pat Lee" and pat.text_at("title.text") == "Buyer"
+    expect pat.text_at("phone.text") == "415 555 0100"
+      and pat.text_at("phone.source") == "trade_show"
+
+    expect outcomes(import_rows(rep, file)) == "2 unchanged [1] / 3 unchanged [2]"
+    expect size_of("/contacts/1/values") == 7
+    later = show_query.replace("06-01", "06-02")
+    expect outcomes(import_rows(rep, file, later)) == "2 updated [1] / 3 updated [2]"
+  })
+}
+
+test "each row sees what earlier ones did, and so it does in a preview" {
+  with_server(() => {
+    add_earlier(`"name":"Ann Wu","email":"info@acme.com","phone":"415 555 0000"`)
+    add_earlier(`"email":"jo@x.org"`)
+    (rep, before) = (hire("rep"), whole_book())
+    file = """
+      name,email,phone
+      Bob Ray,info@acme.com,415 555 0000
+      Ann Wu,ann@home.org,(415) 555-0000
+      Jo Day,jo@x.org,
+      ,info@acme.com,
+      Ann Wu,,
+      """
+    expect outcomes(import_rows(rep, file, "{show_query}&preview=true"))
+      == "2 added [] / 3 updated [1] / 4 updated [2] / 5 ambiguous [1] / 6 too_little []"
+    expect whole_book() == before
+
+    expect outcomes(import_rows(rep, file))
+      == "2 added [3] / 3 updated [1] / 4 updated [2] / 5 ambiguous [1,3] / 6 too_little []"
+    expect page(1).text_at("email.text") == "ann@home.org"
+    expect page(2).text_at("name.text") == "Jo Day"
+  })
+}
+
+test "a row that fits two people is skipped until they're merged" {
+  with_server(() => {
+    for _ in 0..2 { add_earlier(`"name":"Pat Lee","email":"pat@example.com"`) }
+    (rep, file) = (hire("rep"), "name,email,company / Pat Lee,pat@example.com,Acme")
+    expect outcomes(import_rows(rep, file)) == "2 ambiguous [1,2]" and size_of("/companies") == 0
+
+    expect team.merge(admin(), 2, [1]).status() == 200
+    expect outcomes(import_rows(rep, file)) == "2 updated [2]"
+    expect page(2).text_at("company.text") == "Acme"
+  })
+}
+
+test "a spreadsheet's file finds its companies, and loses only its bad cells" {
+  with_server(() => {
+    rep = hire("rep")
+    for _ in 0..2 { _ = rep.post("/companies", `{"name":"Société Générale"}`) }
+    file = """
+      \u{feff}Badge ID,First Name,Last Name,Email,Phone,Company,Note
+      7,Ann,Wu,n/a,212 555 0199,SOCIETE GENERALE,Wants a demo
+      ,,,,,,
+      8,,Ray,ray@x.org,ask me,Globex,
+      9,Ann,Wu,,212.555.0199,globex,Wants a demo
+      """.replace("\n", "\r\n")
+    expect is_refused(import_rows(rep, file), "Badge ID")
+
+    reply = import_rows(rep, file, "{show_query}&ignore=badge%20id")
+    expect outcomes(reply) == "2 added [1] / 4 added [2] / 5 updated [1]"
+    expect [0, 1, 2].map(at => reply.json_at("rows.{at}.dropped"))
+      == [`["email"]`, `["phone"]`, "[]"]
+    expect page(2).text_at("name.text") == "Ray" and size_of("/companies") == 3
+    expect size_of("/contacts/1/notes") == 1 and page(1).text_at("company.text") == "Globex"
+    expect rep.get("/contacts/1/values").int_at("items.2.company_id") == 1
+  })
+}
+
+test "yes opts a person out and holds their address, and no does nothing" {
+  with_server(() => {
+    add_earlier(`"name":"Pat Lee","email":"pat@example.com","opted_out":true`)
+    add_earlier(`"name":"Ann Wu","email":"ann@example.com"`)
+    add_earlier(`"name":"Bob Ray","email":"info@acme.com"`)
+    reply = import_rows(hire("rep"), """
+      name,email,opted out
+      Pat Lee,pat@example.com,no
+      Ann Wu,ann@example.com,YES
+      Cy Fox,info@acme.com,1
+      Di Lee,pat@example.com,
+      Ed Orr,ed@x.org,false
+      """)
+    expect outcomes(reply)
+      == "2 updated [1] / 3 updated [2] / 4 added [4] / 5 added [5] / 6 added [6]"
+    expect [1, 2, 3, 4, 5, 6].filter(id => page(id).json_at("opted_out") == "true") == [1, 2, 4]
+    expect page(3).int_at("mail_held_by") == 4 and page(5).int_at("mail_held_by") == 1
+    mailed = admin().get("/contacts?opted_out=false")
+    expect mailed.int_at("items.size") == 1 and mailed.int_at("items.0.id") == 6
+  })
+}
+
+test "a bad row or query refuses the whole file, in a preview too" {
+  with_server(() => {
+    (rep, good) = (hire("rep"), "name,email,opted_out / Ann Wu,ann@x.org,no")
+    for last in ["Bob Ray,bob@x.org,maybe", "Bob Ray,,yes", "Bob Ray,bob@x.org"] {
+      for more in ["", "&preview=true"] {
+        expect is_refused(import_rows(rep, "{good} / {last}", "{show_query}{more}"), "row 3")
+      }
+    }
+
+    for (query, naming) in [
+      ("{show_query}&ignore=opted_out", "opted_out"),
+      ("{show_query}&preview", "preview"),
+      ("{show_query}&preveiw=true", "preveiw"),
+      ("{show_query}&trust=high", "trust"),
+      ("source=trade_show", "collected_at"),
+      ("source=trade_show&collected_at=2099-01-01T00:00:00Z", "collected_at"),
+      ("source=trade_show&collected_at=1969-01-01T00:00:00Z&preview=true", "collected_at"),
+      ("collected_at=2026-06-01T00:00:00Z", "source"),
+    ] {
+      for file in [good[..], "name"] { expect is_refused(import_rows(rep, file, query), naming) }
+    }
+
+    expect import_rows(anonymous(), good).status() == 401
+    expect size_of("/contacts") == 0
+  })
+}
+
+// test/large_imports.py sends the first 5,000.
+test "a header alone does nothing, and too large a file is refused" {
+  with_server(() => {
+    rep = hire("rep")
+    expect import_rows(rep, "name,a,b,", "{show_query}&ignore=a&ignore=b&ignore=").body
+      == `{"counts":{"added":0,"updated":0,"unchanged":0,"ambiguous":0,"too_little":0},"rows":[]}`
+    people = List.filled_by(5_001, n => "p{n}@x.org").join("\n")
+    expect import_rows(rep, "email / {people}").status() == 413 and size_of("/contacts") == 0
+  })
+}

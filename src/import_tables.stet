@@ -12,9 +12,22 @@ import ./values { Field }
 
 // ## Reading
 
+pub fn known(edit tx: Tx, member: Member, badges: [Badge], origin: Origin) -> Known {
+  // After five imports Postgres would settle on plans that take each list to be short, and go
+  // through it for every row. The writes do better with settled plans, for their triggers.
+  tx.execute("set local plan_cache_mode = force_custom_plan")
+  (people, persons) = people_in(edit tx, member, badges)
+  facts = facts_of(edit tx, member, persons, badges, origin)
+  tx.execute("set local plan_cache_mode = default")
+
+  companies = companies_named(edit tx, member, badges.filter_map(badge => copy badge.company))
+  Known { people, companies, facts }
+}
+
 data PersonsKey is Row { survivor_id: Int, field: Field, key: Text? }
 
-pub fn known(edit tx: Tx, member: Member, badges: [Badge], origin: Origin) -> Known {
+// Returns everyone whom a row might fit, and their ids.
+fn people_in(edit tx: Tx, member: Member, badges: [Badge]) -> (Directory, List<Int>) {
   names = Set.of(badges.filter_map(badge => directory.key_of(badge.name)))
   emails = Set.of(badges.filter_map(badge => directory.key_of(badge.email)))
   phones = Set.of(badges.filter_map(badge => directory.key_of(badge.phone)))
@@ -37,11 +50,7 @@ pub fn known(edit tx: Tx, member: Member, badges: [Badge], origin: Origin) -> Kn
 
   var people = Directory()
   for row in owners + their_names { people.add(:stored(row.survivor_id), row.field, row.key) }
-  Known {
-    people,
-    companies: companies_named(edit tx, member, badges.filter_map(badge => copy badge.company)),
-    facts: facts_of(edit tx, member, persons, badges, origin),
-  }
+  (people, persons)
 }
 
 data Company is Row { id: Int, name: Text }
@@ -112,6 +121,10 @@ fn facts_of(
 
 data NewNote is Row { contact_id: Int, text: Text, added_by: Int, added_at: Moment }
 
+// Postgres takes a minute or more to notice new rows. Until then it may plan for a tiny book, and
+// `GET /duplicates` would time out. So an import of this many brings the statistics up to date.
+const many_values = 100
+
 // Returns the ids of the people that it adds, in the plan's order.
 pub fn save(edit tx: Tx, member: Member, plan: Plan, origin: Origin) -> List<Int> {
   contacts = access.contacts_to_write(member)
@@ -145,6 +158,7 @@ pub fn save(edit tx: Tx, member: Member, plan: Plan, origin: Origin) -> List<Int
   _ = tx.insert_all(access.values(member), values)
   _ = tx.insert_all(access.notes(member), notes)
   tx.execute("update {contacts} set opted_out = true where id = any({opt_outs})")
+  if values.size >= many_values { tx.execute("analyze contact, field_value") }
   person_ids
 }
 

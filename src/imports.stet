@@ -13,7 +13,7 @@ import ./sheets { Badge, Column }
 import ./values { Source, Trust }
 
 pub fn add_routes(edit router: http.Router<access.Bearer>) {
-  router.with(http.Options { max_body: sheets.max_bytes, cpu: 5s, memory: 1 << 30 }, group => {
+  router.with(http.Options { max_body: sheets.max_bytes, cpu: 10s, memory: 1 << 30 }, group => {
     group.change_after("POST /imports", read_upload, import_file)
   })
 }
@@ -32,10 +32,17 @@ pub Query is http.Query { null_is_none = false }
 data Upload { badges: List<Badge>, origin: Origin, is_preview: Bool }
 
 // This runs before the transaction, so it isn't done again after a conflict.
-fn read_upload(_: Member, take _: http.CallKey, query: Query, file: http.Body) -> Upload {
+fn read_upload(
+  _: Member,
+  take _: http.CallKey,
+  request: http.Request,
+  query: Query,
+  file: http.Body,
+) -> Upload {
+  home = settings.Given<Home>.get()
   Upload {
     origin: Origin.of(query.source, query.trust, query.collected_at, Clock.now()),
-    badges: sheets.badges(file.bytes, query.ignore, settings.Given<Home>.get()),
+    badges: request.compute(() => sheets.badges(file.bytes, query.ignore, home)),
     is_preview: query.preview == true,
   }
 }

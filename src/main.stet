@@ -91,6 +91,9 @@ pub fn main() {
   // Transactions behave as if they ran one at a time, across all copies of the server. So what a
   // handler has checked is still true when it commits.
   var opened = db.open_from_settings(db.all_serializable())
+
+  // A large import takes seconds, and would lose to each quick write in turn if they didn't wait.
+  opened.max_write_pause = 10s
   opened.migrate<database.Migrations>()
   with Db = opened { rekeying.update_name_keys() }
 

@@ -15,11 +15,13 @@ pub fn pattern(search: Str) -> Text {
 
 // Two texts have the same plain text if a search can't tell them apart.
 pub fn plain_text(text: Str) -> Text {
-  if text.is_ascii() { return text.lower_ascii() }
-
   var plain = ""
   for c in text.chars {
-    if not is_accent(c) { plain.push_char(plain_form(c)) }
+    if Int(c) < 128 {
+      plain.push_char(c.lower_ascii())  // This is the same, but far quicker.
+    } else if not is_accent(c) {
+      plain.push_char(plain_form(c))
+    }
   }
 
   plain

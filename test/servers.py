@@ -12,11 +12,14 @@ PORTS = [int(os.environ["PORT"]), int(os.environ["PORT"]) + 1]
 
 
 def send(method, path, body=None, port=None, token=TOKEN):
+    is_csv = isinstance(body, bytes)
+    if body is not None and not is_csv:
+        body = json.dumps(body, ensure_ascii=False, separators=",:").encode()
     request = urllib.request.Request(
         f"http://127.0.0.1:{port or random.choice(PORTS)}{path}",
         method=method,
-        data=None if body is None else json.dumps(body, ensure_ascii=False, separators=",:").encode(),
-        headers={"authorization": f"Bearer {token}", "content-type": "application/json"},
+        data=body,
+        headers={"authorization": f"Bearer {token}", "content-type": "text/csv" if is_csv else "application/json"},
     )
     try:
         reply = urllib.request.urlopen(request, timeout=60)

@@ -3,7 +3,7 @@
 import json { Json }
 import keys
 import random { Rng }
-import server/scenarios { TestClient }
+import server/scenarios { Reply, TestClient }
 import ./team { admin, with_server }
 
 with scenarios
@@ -72,7 +72,28 @@ fn Sent.members(self) -> Text {
   body
 }
 
+// A row of a spreadsheet. If a field comes twice, the first counts.
+data Row { cells: [Typed; 4], has_note: Bool, says_yes: Bool }
+
+fn Row.cell(self, field: Field) -> Typed? { @cells.first_where(typed => typed.field == field) }
+
+fn Row.line(self) -> Text {
+  cells = Field.all.map(field => "\"{@cell(field)?.text() else ""}\"")
+  "{cells.join(",")},{if @has_note { "Call back" } else { "" }},{@says_yes}"
+}
+
+type Rows = List<Row> where it.size <= 5
+data Sheet { rows: Rows, source: Source, trust: Trust?, day: Day }
+
+fn Sheet.send(self, rep: TestClient, is_preview: Bool = false) -> Reply {
+  var query = "source={@source.name}&collected_at=2027-01-0{@day}T00:00:00Z&preview={is_preview}"
+  if @trust is some(trust) { query.add("&trust={trust.name}") }
+  lines = @rows.map(row => row.line()).join("\n")
+  team.import_rows(rep, "name,email,phone,title,company,note,opted_out\n{lines}", query)
+}
+
 type Action =
+  | upload(Sheet)
   | learn(Slot, Sent)
   | remove_value(Slot, u8)
   | remove_shown(Slot, Field)
@@ -173,7 +194,91 @@ fn Model.merge(edit self, kept: Int, duplicates: [Int]) -> Int {
   200
 }
 
+fn Model.contact_count(self) -> Int { @people.sum(person => person.ids.size) }
+
+fn Person.matches(self, row: Row, field: Field) -> Bool {
+  row.cell(field) is some(typed) and @meanings(field).has(typed.meaning)
+}
+
+fn Model.fits(self, row: Row) -> List<Int> {
+  with_email = @people.filter(person => person.matches(row, :email))
+  var found = @people.filter(person => {
+    person.matches(row, :name) and (person.matches(row, :email) or person.matches(row, :phone))
+  })
+
+  is_alone_and_nameless = with_email is [only] and only.meanings(:name).is_empty()
+  if row.cell(:name) is none or (found.is_empty() and is_alone_and_nameless) { found = with_email }
+  found.map(person => person.ids[0]).sorted()
+}
+
+// Returns whether the row brought anything new.
+fn Model.save_row(edit self, id: Int, row: Row, sheet: Sheet) -> Bool {
+  (at, source, day) = (@place(id), sheet.source, sheet.day)
+  trust: Trust = sheet.trust else if source == :phone_call { :confirmed } else { :imported }
+  before = @people[at]
+  alike =
+    before.facts.filter(fact => fact.source == source and fact.trust == trust and fact.day == day)
+  for typed in Field.all.filter_map(field => row.cell(field)) {
+    if alike.any(fact => fact.typed.field == typed.field and fact.typed.text() == typed.text()) {
+      continue
+    }
+
+    @value_count += 1
+    @people[at].facts.push(Fact { id: @value_count, contact_id: id, typed, source, trust, day })
+  }
+
+  // Every note has the same text.
+  if row.has_note and before.notes.is_empty() {
+    @note_count += 1
+    @people[at].notes.push(Item { id: @note_count, contact_id: id })
+  }
+
+  if row.says_yes { @people[at].opted_out = true }
+  @people[at] != before
+}
+
+data SeenRow is Json { outcome: Text, contact_ids: List<Int> }
+
+fn Model.import_row(edit self, row: Row, sheet: Sheet) -> SeenRow {
+  if row.cell(:email) is none and (row.cell(:name) is none or row.cell(:phone) is none) {
+    return SeenRow { outcome: "too_little", contact_ids: [] }
+  }
+
+  fits = @fits(row)
+  if fits.size > 1 { return SeenRow { outcome: "ambiguous", contact_ids: fits } }
+  if fits is [only] {
+    outcome = if @save_row(only, row, sheet) { "updated" } else { "unchanged" }
+    return SeenRow { outcome, contact_ids: fits }
+  }
+
+  id = @contact_count() + 1
+  @people.push(Person { ids: [id] })
+  _ = @save_row(id, row, sheet)
+  SeenRow { outcome: "added", contact_ids: [id] }
+}
+
 // ## Doing the same to both
+
+// Previews the sheet, imports it, and imports it again, which the model takes to change nothing.
+fn Model.upload(edit self, sheet: Sheet) {
+  (preview, reply) = (sheet.send(@rep, is_preview: true), sheet.send(@rep))
+  var after = copy self, expected = List<SeenRow>()
+  for at, row in sheet.rows {
+    expected.push(after.import_row(row, sheet))
+    if row.says_yes and expected[at].outcome is "too_little" | "ambiguous" {
+      expect reply.status() == 400 and reply.contains("row {at + 2}") and preview.body == reply.body
+      return
+    }
+  }
+
+  expect json.decode<List<SeenRow>>(reply.json_at("rows")) == expected
+  for edit row in expected { row.contact_ids.retain(id => id <= @contact_count()) }
+  expect json.decode<List<SeenRow>>(preview.json_at("rows")) == expected
+  self = after
+
+  is_refused_now = sheet.rows.any(row => row.says_yes and @fits(row).size > 1)
+  expect sheet.send(@rep).status() == if is_refused_now { 400 } else { 200 }
+}
 
 fn Model.add_contact(edit self, sent: Sent, opted_out: Bool) {
   reply = @rep.post("/contacts", "\{{sent.members()},\"opted_out\":{opted_out}}")
@@ -205,6 +310,7 @@ fn Model.remove_value(edit self, id: Int, value_id: Int) {
 
 fn Model.act(edit self, action: Action) {
   match action {
+    :upload(sheet) => @upload(sheet)
     :learn(id, sent) => {
       expect @rep.post("/contacts/{id}/values", "\{{sent.members()}}").status() == 200
       @learn(id, sent)
@@ -384,7 +490,7 @@ fn Model.compare_lists(self) {
 }
 
 fn Model.compare(self) {
-  for id in 1..=book_size { @compare_person(id) }
+  for id in 1..=@contact_count() { @compare_person(id) }
   @compare_lists()
 }
 
@@ -480,5 +586,29 @@ test "the server agrees with the model while addresses pass among people who opt
       10 => :mark(a, b)
       else => :merge_survivors(a, b)
     }
+  }))
+}
+
+fn draw_sheet(edit rng: Rng) -> Sheet {
+  rows = List.filled_by(5, _ => Row {
+    cells: [draw_typed(edit rng), draw_typed(edit rng), draw_typed(edit rng), draw_typed(edit rng)],
+    has_note: rng.chance(0.3),
+    says_yes: rng.chance(0.1),
+  })
+
+  trust = draw<Trust?>(edit rng, [none, none, :imported, :confirmed])
+  source = draw<Source>(edit rng, [:trade_show, :phone_call])
+  Sheet { rows, source, trust, day: rng.between(1, 2) }
+}
+
+test "the server agrees with the model while imports come between other changes" {
+  set_time_limit(5m)
+  var rng = random.new(each(1..=6))
+  starts = List.filled_by(book_size, _ => {
+    Start { sent: draw_sent(edit rng), opted_out: rng.chance(0.2) }
+  })
+
+  play(starts, List.filled_by(30, _ => {
+    if rng.chance(0.5) { Action.upload(draw_sheet(edit rng)) } else { draw_action(edit rng) }
   }))
 }

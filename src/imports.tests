@@ -1,5 +1,6 @@
 import keys
-import server/scenarios { Reply, anonymous }
+import tasks
+import server/scenarios { Reply, anonymous, kill, start }
 import server/test_db
 import ./team { admin, hire, import_rows, show_query, with_server }
 
@@ -173,5 +174,96 @@ test "a header alone does nothing, and too large a file is refused" {
       == `{"counts":{"added":0,"updated":0,"unchanged":0,"ambiguous":0,"too_little":0},"rows":[]}`
     people = List.filled_by(5_001, n => "p{n}@x.org").join("\n")
     expect import_rows(rep, "email / {people}").status() == 413 and size_of("/contacts") == 0
+  })
+}
+
+test "a name that suggestions can't match doesn't add its row again" {
+  with_server(() => {
+    add_earlier(`"name":"Pat Lee","email":"pat@x.org"`)
+    add_earlier(`"email":"jo@x.org"`)
+    file = "name,email,phone / Dr.,pat@x.org, / ???,jo@x.org, / -,,415 555 0100"
+    expect outcomes(import_rows(admin(), file)) == "2 added [3] / 3 updated [2] / 4 added [4]"
+    expect outcomes(import_rows(admin(), file))
+      == "2 unchanged [3] / 3 unchanged [2] / 4 unchanged [4]"
+  })
+}
+
+test "a stored company's outer spaces are ignored, and its twin doesn't stand in for it" {
+  with_server(() => {
+    for name in [`{"name":" Acmé\u00a0"}`, `{"name":"ACME"}`] {
+      _ = admin().post("/companies", name)
+    }
+
+    fields = `"email":"a@x.org","company_id":2,"collected_at":"2026-06-01T00:00:00Z"`
+    _ = team.add_contact(admin(), fields, "trade_show")
+    expect outcomes(import_rows(admin(), "email,company / a@x.org,ACME")) == "2 updated [1]"
+    expect page(1).int_at("company.company_id") == 1
+  })
+}
+
+test "texts and dates that are awkward for SQL are found again" {
+  with_server(() => {
+    file = `email,title,company,note / a@x.org,NULL,"{a,""b\}",NULL / a@x.org,\N,NULL,"',{}"`
+    query = "source=other&collected_at=2026-06-01T00:00:00.123456789%2B02:00"
+    expect outcomes(import_rows(admin(), file, query)) == "2 added [1] / 3 updated [1]"
+    expect outcomes(import_rows(admin(), file, query)) == "2 unchanged [1] / 3 unchanged [1]"
+  })
+}
+
+// ## Races and failures
+
+const two_badges: Str =
+  "name,email,company,note,opted_out / Ann,a@x.org,Acme,Hi,yes / Bob,b@x.org,,,"
+
+// Counts contacts, opt-outs, values, companies and notes.
+fn row_counts() -> List<Int> {
+  [
+    test_db.rows("select id from contact").size,
+    test_db.rows("select id from contact where opted_out").size,
+    test_db.rows("select id from field_value").size,
+    test_db.rows("select id from company").size,
+    test_db.rows("select id from note").size,
+  ]
+}
+
+test "a file that two reps send at once is saved once" {
+  set_time_limit(5m)
+  with_server(() => {
+    reps = [hire("ann"), hire("bob")]
+    added = simulate(only: [], () => tasks.map_index(2, i => {
+      import_rows(reps[i], two_badges).int_at("counts.added")
+    }))
+
+    expect added.sorted() == [0, 2] and row_counts() == [2, 1, 5, 1, 1]
+  })
+}
+
+test "a yes reaches the survivor of a merge that it races with" {
+  set_time_limit(5m)
+  with_server(() => {
+    add_earlier(`"name":"Ann","email":"a@x.org"`)
+    add_earlier(`"name":"Annie"`)
+    statuses = simulate(only: [], () => tasks.map_index(2, i => {
+      reply = if i == 0 { import_rows(admin(), two_badges) } else { team.merge(admin(), 2, [1]) }
+      reply.status()
+    }))
+
+    expect statuses == [200, 200] and page(2).json_at("opted_out") == "true"
+    expect size_of("/contacts/2/notes") == 1
+  })
+}
+
+test "an import is saved whole or not at all, whatever fails" {
+  set_time_limit(5m)
+  with_server(() => {
+    rep = admin().with_header("idempotency-key", "k")
+    first = simulate(() => import_rows(rep, two_badges))
+    saved = row_counts()
+    expect saved == [2, 1, 5, 1, 1] or (saved.sum() == 0 and first.end is not :status(200))
+
+    kill()
+    start([])
+    expect import_rows(rep, two_badges).int_at("counts.added") == 2
+    expect row_counts() == [2, 1, 5, 1, 1]
   })
 }

@@ -99,3 +99,18 @@ test "no character is left out of its own plain form's class" {
     expect is_accent(c) or plain == c or (other_forms.get(plain) else "").contains("{c}")
   }
 }
+
+test "two spellings have one plain text just when a search takes them for the same" {
+  for at, row in spellings {
+    for other_at, other_row in spellings {
+      for text in row {
+        expect other_row.all(other => (plain_text(text) == plain_text(other)) == (at == other_at))
+      }
+    }
+  }
+
+  for code in 0..128 {
+    c = Char(u8(code))
+    expect plain_text("{c}") == "{plain_form(c)}"
+  }
+}

@@ -48,9 +48,17 @@ fn people_in(edit tx: Tx, member: Member, badges: [Badge]) -> (Directory, List<I
     where field = 'name' and survivor_id = any({persons})
     """)
 
+  // Sharing a phone isn't enough, and a switchboard's may be most of the book.
+  rows = owners + their_names
+  telling = rows.filter(row => row.field != :phone and row.key is not none)
+  candidates = Set.of(telling.map(row => row.survivor_id))
+
   var people = Directory()
-  for row in owners + their_names { people.add(:stored(row.survivor_id), row.field, row.key) }
-  (people, persons)
+  for row in rows {
+    if candidates.has(row.survivor_id) { people.add(:stored(row.survivor_id), row.field, row.key) }
+  }
+
+  (people, candidates.keys())
 }
 
 data Company is Row { id: Int, name: Text }

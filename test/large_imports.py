@@ -65,7 +65,7 @@ def large_book():
     assert len(timed("GET", "/duplicates")["items"]) == 100
 
     # Most of the book shares this switchboard.
-    file = "name,phone\n" + "".join(f"Pat Lee{n},212 555 0000\n" for n in range(5_000, 10_000))
+    file = "name,phone\n" + "".join(f"Pat Lee{n},212.555.0000\n" for n in range(5_000, 10_000))
     assert counts(file) == {"updated": 5_000}
 
 

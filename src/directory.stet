@@ -35,7 +35,31 @@ pub fn says_enough(badge: Badge) -> Bool {
   badge.email is not none or (badge.name is not none and badge.phone is not none)
 }
 
+spec fn Directory.matches(self, person: Ref, field: Field, entry: Entry?) -> Bool {
+  key_of(entry) is some(key) and @owners.get((field, key)) is some(owners) and owners.has(person)
+}
+
+spec fn Directory.fits_outright(self, person: Ref, badge: Badge) -> Bool {
+  has_email = @matches(person, :email, badge.email)
+  if badge.name is none { return has_email }
+  @matches(person, :name, badge.name) and (has_email or @matches(person, :phone, badge.phone))
+}
+
 pub fn Directory.fits(self, badge: Badge) -> Set<Ref> {
+  claim every person: Ref {
+    if @fits_outright(person, badge) { result.has(person) }
+  }
+
+  // Anyone else is nameless and alone has the email, so a row never goes to a named colleague.
+  claim every person: Ref {
+    if result.has(person) and not @fits_outright(person, badge) {
+      not @named.has(person) and every other: Ref {
+        not @fits_outright(other, badge)
+          and @matches(other, :email, badge.email) == (other == person)
+      }
+    }
+  }
+
   by_email = @owners_of(:email, badge.email)
   if badge.name is none { return by_email }
 

@@ -38,8 +38,37 @@ pub type Plan {
 
 pub fn Plan.new(take known: Known) -> Plan { Plan { known } }
 
+spec fn Plan.knows(self, person: Ref, fact: Fact) -> Bool {
+  @known.facts.has((person, fact.without_key()))
+}
+
+// Nothing is forgotten, and all that has been learned since is to be saved.
+spec fn Plan.only_adds_to(self, earlier: Plan) -> Bool {
+  (every seen in earlier.known.facts { @known.facts.has(seen) })
+    and (every new in earlier.new_facts { @new_facts.has(new) })
+    and every seen in @known.facts {
+      earlier.known.facts.has(seen)
+        or any new in @new_facts { seen == (new.0, new.1.without_key()) }
+    }
+}
+
 // Takes the file's next row.
 pub fn Plan.place(edit self, badge: Badge) -> Placed {
+  // A yes is never passed over. Its person is opted out and has its address, which holds the rest.
+  claim if succeeds and badge.opts_out {
+    result.people is [person]
+      and @knows(person, :opt_out)
+      and if badge.email is some(email) { @knows(person, :value(email)) }
+  }
+
+  claim @only_adds_to(old self)
+
+  // A skipped row adds nothing, not even its company.
+  claim if succeeds and result.outcome is :too_little | :ambiguous { identical(self, old self) }
+
+  // Only a yes can refuse the file.
+  claim if fails { badge.opts_out }
+
   if not directory.says_enough(badge) { return skip(badge, :too_little, []) }
 
   fits = @known.people.fits(badge).keys()
@@ -64,13 +93,34 @@ fn skip(badge: Badge, outcome: Outcome, take people: List<Ref>) -> Placed {
 }
 
 fn Plan.give(edit self, person: Ref, badge: Badge) {
-  for entry in badge.entries() { @learn(person, :value(entry)) }
-  if badge.company is some(name) { @learn(person, :company(@company_named(name))) }
-  if badge.note is some(note) { @learn(person, :note(note)) }
-  if badge.opts_out { @learn(person, :opt_out) }
+  claim @only_adds_to(old self)
+  claim if badge.opts_out { @knows(person, :opt_out) }
+  claim if badge.email is some(email) { @knows(person, :value(email)) }
+
+  company = if badge.company is some(name) { some(@company_named(name)) } else { none }
+  facts = facts_in(badge, company)
+  for at, fact in facts {
+    invariant @only_adds_to(old self)
+    invariant every done in facts[..at] { @knows(person, done) }
+
+    @learn(person, fact)
+  }
+}
+
+fn facts_in(badge: Badge, company: Ref?) -> List<Fact> {
+  claim result.has(:opt_out) == badge.opts_out
+  claim if badge.email is some(email) { result.has(:value(email)) }
+
+  var facts = badge.entries().map(entry => Fact.value(entry))
+  if company is some(ref) { facts.push(:company(ref)) }
+  if badge.note is some(note) { facts.push(:note(note)) }
+  if badge.opts_out { facts.push(:opt_out) }
+  facts
 }
 
 fn Plan.learn(edit self, person: Ref, fact: Fact) {
+  claim @knows(person, fact) and @only_adds_to(old self)
+
   seen = (person, fact.without_key())
   if @known.facts.has(seen) { return }
 

@@ -52,6 +52,8 @@ data Reported { row: Int, outcome: Outcome, contact_ids: List<Int>, dropped: Lis
 data Report is Json { counts: Counts, rows: List<Reported> }
 
 fn import_file(member: Member, edit tx: Tx, upload: Upload) -> Report {
+  claim if upload.is_preview { import_tables.save never called }
+
   var plan = Plan(import_tables.known(edit tx, member, upload.badges, upload.origin))
   placed = upload.badges.map(badge => plan.place(badge))
   new_ids: List<Int>? = if upload.is_preview {

@@ -30,6 +30,8 @@ pub data Badge {
 }
 
 pub fn Badge.entries(self) -> List<Entry> {
+  claim if @email is some(email) { result.has(email) }
+
   [@name, @email, @phone, @title].filter_map(entry => copy entry)
 }
 

@@ -1,6 +1,6 @@
 # Sales Contact Merger
 
-A contact book that a sales team shares, as an HTTP service on Postgres. Reps add contacts, companies, deals and notes, and the service suggests likely duplicates. A manager merges them. Each field then shows its best value and where that came from, and the survivor has the whole group's deals, notes and opt-outs.
+A contact book that a sales team shares, as an HTTP service on Postgres. Reps add contacts, companies, deals and notes, or import a spreadsheet, and the service suggests likely duplicates. A manager merges them. Each field then shows its best value and where that came from, and the survivor has the whole group's deals, notes and opt-outs.
 
 ## Running it
 
@@ -36,6 +36,7 @@ Each needs a bearer token, apart from `GET /healthz`. Those in bold are for mana
 | `POST /companies` | `name` | Adds a company |
 | `GET /companies`, `/companies/:id` | `search?` on the list | |
 | `POST /contacts` | Details, `opted_out?` | Adds a contact, who needs a name, an email or a phone |
+| `POST /imports` | A CSV file, and in the query `source`, `collected_at`, `trust?`, `preview?` and any number of `ignore` | Imports a list of people (below) |
 | `GET /contacts` | `search?`, `opted_out?` | Lists each person once. `?opted_out=false` is who may be mailed, so it also leaves out anyone whose address someone else has opted out with |
 | `GET /contacts/:id` | | The page: surviving fields, opt-out, `mail_held_by`, merged contacts and every deal |
 | `POST /contacts/:id/values` | Details | Records what a rep has learned |
@@ -59,6 +60,28 @@ A token *descends* from the token that asked for it, and from all that one desce
 
 A list returns up to 100 `items`, or `limit`. If there are more, pass its `next` as `after`, with the same filters. A write that's sent again with the same `Idempotency-Key` header is only done once, apart from a request for a token. NOTES.md has the finer rules.
 
+## Imports
+
+    api '/imports?source=trade_show&collected_at=2026-06-01T00:00:00Z&ignore=badge+id' \
+      -H 'Content-Type: text/csv' --data-binary @badges.csv
+
+The file is UTF-8 CSV, of up to 2 MiB and 5,000 rows after its header. Its columns are any of `name` (or `first_name` and `last_name`), `email`, `phone`, `title`, `company`, `note` and `opted_out`, in any case, and a space may stand for the underscore. Any other column refuses the file unless `ignore` names it. Cells are trimmed, and one that the other routes would refuse is *dropped*.
+
+Rows go in order, and each sees what earlier ones did. A row *fits* everyone who matches its name and also its email or phone, or just its email if it has no name. Failing that, it fits a nameless person who alone has its email.
+
+| Outcome | When |
+|-|-|
+| `too_little` | It has neither an email nor both a name and a phone, and is skipped |
+| `ambiguous` | It fits several people, and is skipped |
+| `added` | It fits nobody, and becomes a contact |
+| `updated`, `unchanged` | It fits one person, who gets whatever is new |
+
+A value isn't new if the person has it with the same text, source, trust and date, nor is a note whose text they have. `company` is the lowest-numbered company of that name, whatever its case and accents, and is added if there's none. `opted_out` is yes, true or 1, which opts the person out, or no, false or 0, which does nothing. Any other word refuses the file, and so does a yes on a row that would be skipped.
+
+The reply has the `counts` of each outcome, and `rows`, each with its `row`, `outcome`, `contact_ids` and `dropped`. `preview=true` saves nothing, and leaves those who'd be new out of `contact_ids`. A refusal names the row or column, and saves nothing. Sending a file again changes nothing more.
+
+A large import that keeps conflicting with other writes makes them wait for it, for up to 10 s.
+
 ## What keeps the rules
 
 A merge only points the duplicates' rows at the survivor. Values, deals, notes, opt-outs and marks stay where they were added, and a page draws on all of a person's rows. It reads the id and date of every value, and then the rest of each field's newest confirmed value and newest imported one.
@@ -70,12 +93,15 @@ A merge only points the duplicates' rows at the survivor. Values, deals, notes, 
 - If a rep's details are accepted, each field becomes a row with its text, and with the source, trust and date that were sent or their defaults. That date is never in the future.
 - The check before a merge only refuses a group that has both sides of a mark. A merge that it allows leaves apart every marked pair that it was given.
 - The digits of a phone number that begins with "+" get the same key whatever the team's country is. That they get the right one is only tested.
+- Among the people who were read for an import, a row fits all who have its name and also its email or phone, or just its email if it has no name. Anyone else that it fits is nameless and alone has its email. That it does fit such a person is only tested, and so is keeping track of who has what.
+- When a row that says yes is placed, either the file is refused, or the opt-out and the row's email go to one person: they had them already, or the plan lists them to be saved. No later row takes anything off that list, and a skipped row adds nothing to it. Saving the list is only tested.
 
 **Proved of the whole server:**
 - Every route but the health check needs a signed-in caller. The five in bold above need a manager. No route takes a caller whose token is only checked as the request begins.
 - A merge never reaches the tables of deals, notes or values, so it can't change their number. It only asks to write to the duplicates' rows, and never the survivor's.
 - A merge is only saved if the check for marks let its whole group through. The check for earlier merges is run first too, but what that refuses is only tested.
-- Only four handlers write to a contact's row: adding one, opting out, opting back in and merging. Only three write to an account: adding one, and replacing or revoking its token.
+- A preview never calls the function that saves an import.
+- Only five handlers write to a contact's row: adding one, importing, opting out, opting back in and merging. Only three write to an account: adding one, and replacing or revoking its token.
 
 **The proofs stop at SQL.** They don't say which rows a statement reads or changes, whose a token is, or what JSON is sent. Those about tables go by today's functions in src/access.stet, so a new one there could get around them.
 
@@ -96,6 +122,8 @@ A merge only points the duplicates' rows at the survivor. Values, deals, notes, 
 - That searches ignore case and accents, on drawn spellings and on every accented Latin, Greek and Cyrillic letter below U+2000.
 - That tokens sign in the right people and end when they or an ancestor are revoked, that no reply tells an outsider of a contact, that a misspelled parameter is refused, and that no run of generated requests gets a 500.
 - That a merge is whole under crashes, lost replies and races. test/two_servers.py races two real copies, and merges 10,900 contacts at once.
+- That an import reads its file, and gives the outcomes and values, as described above, and that it merges nobody and opts nobody back in. The model covers imports, previews and repeats.
+- That an import is whole under crashes and lost replies, and that a repeat changes nothing more, even at the same moment. test/large_imports.py races two real copies with the largest files, and slow/large_imports.sh does so in a book of 200,000.
 - That the shared lists work when one person has 400,000 values or 30,000 people in a row are held, and that slow lists of suggestions don't hold up an opt-out.
 
 **Measured by hand,** with 200,000 contacts: a start or a merge of 9,000 takes about 2 s, and a search 0.2 s. A page or a merge of two takes under 10 ms, but took 50 to 70 ms once two people had 200,000 deals each. `GET /duplicates` takes 5 to 8 s if it has to look through the whole book, and gives 504 at 30 s. Only four of those run at once on a copy. A person with 400,000 values makes their page of the list take about 1 s, and with 8 million their own page takes 11 s. One person's page takes 4 s with a million deals that have the longest titles. A search of 300 characters takes 3 s. The mailing list took 15 to 20 s to pass over 100,000 people in a row who were held by one address.

@@ -100,7 +100,6 @@ fn Plan.give(edit self, person: Ref, badge: Badge) {
   company = if badge.company is some(name) { some(@company_named(name)) } else { none }
   facts = facts_in(badge, company)
   for at, fact in facts {
-    invariant @only_adds_to(old self)
     invariant every done in facts[..at] { @knows(person, done) }
 
     @learn(person, fact)

@@ -1,6 +1,6 @@
 import keys
 import tasks
-import server/scenarios { Reply, anonymous, kill, start }
+import server/scenarios { Reply, anonymous, kill, start, wait }
 import server/test_db
 import ./team { admin, hire, import_rows, show_query, with_server }
 
@@ -261,6 +261,9 @@ test "an import is saved whole or not at all, whatever fails" {
     saved = row_counts()
     expect saved == [2, 1, 5, 1, 1] or (saved.sum() == 0 and first.end is not :status(200))
 
+    // Until Postgres sees that a stalled connection has gone, its transaction holds the key, and a
+    // retry is rightly told to come back later.
+    wait(20m)
     kill()
     start([])
     expect import_rows(rep, two_badges).int_at("counts.added") == 2

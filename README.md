@@ -126,4 +126,4 @@ A merge only points the duplicates' rows at the survivor. Values, deals, notes, 
 - That an import is whole under crashes and lost replies, and that a repeat changes nothing more, even at the same moment. test/large_imports.py races two real copies with the largest files, and slow/large_imports.sh does so in a book of 200,000.
 - That the shared lists work when one person has 400,000 values or 30,000 people in a row are held, and that slow lists of suggestions don't hold up an opt-out.
 
-**Measured by hand,** with 200,000 contacts: a start or a merge of 9,000 takes about 2 s, and a search 0.2 s. A page or a merge of two takes under 10 ms, but took 50 to 70 ms once two people had 200,000 deals each. `GET /duplicates` takes 5 to 8 s if it has to look through the whole book, and gives 504 at 30 s. Only four of those run at once on a copy. A person with 400,000 values makes their page of the list take about 1 s, and with 8 million their own page takes 11 s. One person's page takes 4 s with a million deals that have the longest titles. A search of 300 characters takes 3 s. The mailing list took 15 to 20 s to pass over 100,000 people in a row who were held by one address.
+**Measured by hand,** with 200,000 contacts: a start or a merge of 9,000 takes about 2 s, and a search 0.2 s. A page or a merge of two takes under 10 ms, but took 50 to 70 ms once two people had 200,000 deals each. `GET /duplicates` takes 5 to 8 s if it has to look through the whole book, and gives 504 at 30 s. Only four of those run at once on a copy. A person with 400,000 values makes their page of the list take about 1 s, and with 8 million their own page takes 11 s. One person's page takes 4 s with a million deals that have the longest titles. A search of 300 characters takes 3 s. The mailing list took 15 to 20 s to pass over 100,000 people in a row who were held by one address. An import of 5,000 rows takes 2 to 4 s, or 5 s while others write, and a repeat 1 s.

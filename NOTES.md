@@ -1,8 +1,7 @@
 # Notes
 
 ## Open questions
-- Should a name that suggestions can't match, such as "Dr." or "???", count as a name in an import? By the ticket its row would be added again each time, which breaks rule 10. For now it's a name, and in an import it matches just the same text.
-- Should an import take a note that's too long for `POST /contacts/:id/notes`? For now it's dropped, as a cell that the book would refuse.
+- What should `POST /duplicates/merge` do with a group that has two people who are marked as different, and are linked through a third? Merging it would break rule 2. For now that whole group is left alone, since nothing says which of the two the third is, and the other groups are merged. The reply doesn't mention it, and its pairs stay in `GET /duplicates`.
 
 ## Rules that must always hold
 1. If any merged contact had opted out of mail, the survivor is opted out too.
@@ -17,6 +16,8 @@
 10. Importing a file again with the same query, straight afterward or at the same moment, changes nothing more.
 11. An import is saved whole or not at all, and a preview saves nothing.
 12. An import merges nobody and opts nobody back in, and leaves no address from a row that says yes on the mailing list.
+13. `POST /duplicates/merge` only merges people who were linked by sure pairs when it began.
+14. Its preview changes nothing. Otherwise its reply lists exactly the merges that were saved, and they're saved together or not at all.
 
 ## Other rules
 - Someone who hasn't opted out is *held* while the email that their page shows matches any email, surviving or not, of someone who has. Emails match as they do for suggestions, and a mark of "different" doesn't lift a hold.
@@ -53,5 +54,9 @@
 - `ignore` matches a heading as known columns are matched, and may name one that the file doesn't have. A column with no heading needs an empty `ignore=`.
 - A file that isn't UTF-8 is refused, and so is a blank `preview` or `trust`.
 - In an import, a *nameless* person has no name among their values. Marks of "different" don't change whom a row fits.
+- A name that suggestions can't match, such as "Dr." or "???", matches the same text, in an import only. So it never makes a sure pair.
+- An import drops a note that's too long for `POST /contacts/:id/notes`.
 - A new note or opt-out is enough to make a row `updated`.
 - A repeated import can report a row as `ambiguous` that it placed before, if later rows gave its details to someone else. If that row says yes, the repeat is refused.
+- Two people who are marked as different aren't a sure pair, so they don't link their groups, and each of those can still be merged.
+- A `POST /duplicates/merge` that conflicts with another write begins again, on the book as it then is. So two at the same moment act as one call and then the next.

@@ -27,8 +27,8 @@ import ./query_names
 import ./rekeying
 import ./suggestions
 
-// Only these four handlers and an import write to a contact's row, whatever routes are added.
-claim never uses access.contacts_to_merge except [merges.merge]
+// Only these five handlers and an import write to a contact's row, whatever routes are added.
+claim never uses access.contacts_to_merge except [merges.merge, merges.merge_sure]
 claim never uses access.contacts_to_opt_in except [mailing.opt_back_in]
 
 claim never uses access.contacts_to_write except [
@@ -53,8 +53,9 @@ fn add_routes(edit router: http.Router<access.Bearer>) {
 
   // Only a manager merges, opts someone back in, or changes the team.
   claim before http.Router.adds(_, route, _) {
-    if route.text is "POST /contacts/:id/merge" | "DELETE /contacts/:id/opt-out" | "POST /accounts"
-        | "POST /accounts/:id/token" | "DELETE /accounts/:id/token" {
+    if route.text is "POST /contacts/:id/merge" | "POST /duplicates/merge"
+        | "DELETE /contacts/:id/opt-out" | "POST /accounts" | "POST /accounts/:id/token"
+        | "DELETE /accounts/:id/token" {
       route.entry is :staff
     }
   }

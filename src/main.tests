@@ -63,6 +63,11 @@ fn set_up_team(name: Str) -> Customer {
 
   _ = team.import_rows(rep, "name,phone,company,note / {name},415 555 0100,{name},{name}")
   _ = merge(manager, ids[0], [ids[2], ids[6]])
+  _ = team.merge_sure(manager)
+  for _ in 0..2 {
+    _ = add_contact(rep, "\"name\":\"{name}\",\"email\":\"twin@acme.com\"")
+  }
+
   _ = rep.put("/contacts/{ids[0]}/opt-out", "")
   for path in ["/accounts", "/companies", "/contacts", "/deals", "/duplicates"] {
     read_second_page(rep, path)
@@ -79,6 +84,7 @@ fn set_up_team(name: Str) -> Customer {
       "POST /accounts",
       "/accounts/:id/token",
       "/contacts/:id/merge",
+      "/duplicates/merge",
       "DELETE /contacts/:id/opt-out",
     ],
     never_changes: [

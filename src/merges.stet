@@ -1,4 +1,4 @@
-// A manager merges a group of contacts into one of them.
+// A manager merges a group of contacts into one of them, or every group of sure duplicates at once.
 //
 // A merge only points the duplicates at the survivor. Whatever was added to a contact stays on its
 // row, and a person's page draws on all of their rows. So there's nothing for a merge to lose, even
@@ -14,10 +14,16 @@ import ./access { Contacts, Manager, Member }
 import ./contacts { Changed }
 import ./differences
 import ./people
+import ./suggestions
+import ./sure_groups { Merge }
 
 pub fn add_routes(edit router: http.Router<access.Bearer>) {
   router.with(people.reads_cards, group => {
     group.change_then("POST /contacts/:id/merge", merge, contacts.page_for_manager)
+  })
+
+  router.with(http.Options { cpu: 10s, memory: 1 << 30 }, group => {
+    group.change("POST /duplicates/merge", merge_sure)
   })
 }
 
@@ -49,12 +55,28 @@ fn merge(manager: Manager, edit tx: Tx, id: Id<Contacts>, sent: Duplicates) -> C
   check_current(edit tx, member, group)
   differences.check_none_among(edit tx, member, group)
 
-  tx.execute("""
-    update {access.contacts_to_merge(manager, sent.duplicate_ids)}
-    set merged_into = {id}, merged_at = coalesce(merged_at, now()),
-      merged_by = coalesce(merged_by, {member.account_id})
-    """)
+  save(edit tx, manager, id.value, sent.duplicate_ids)
   contacts.changed(id)
+}
+
+data Mode is Json { preview: Bool }
+data Report is Json { merges: List<Merge> }
+
+fn merge_sure(manager: Manager, edit tx: Tx, sent: Mode) -> Report {
+  merges = sure_groups.plan(suggestions.people_to_group(edit tx, manager.member))
+  if not sent.preview {
+    for one in merges { save(edit tx, manager, one.survivor_id, one.duplicate_ids) }
+  }
+
+  Report { merges }
+}
+
+fn save(edit tx: Tx, manager: Manager, survivor: Int, duplicates: [Int]) {
+  tx.execute("""
+    update {access.contacts_to_merge(manager, duplicates)}
+    set merged_into = {survivor}, merged_at = coalesce(merged_at, now()),
+      merged_by = coalesce(merged_by, {manager.member.account_id})
+    """)
 }
 
 data Standing is sql.Row { id: Int, survivor_id: Int }

@@ -2,9 +2,10 @@
 //
 // Thousands of people may share a name or an email, and one person may have thousands of each. So
 // this never lists every pair of people, nor every pairing of a person's names and emails.
+import sql { Row }
 
 // The names and emails are match keys. A mark only has to be listed by one of its two people.
-pub data Person { id: Int, names: Set<Text>, emails: Set<Text>, different_from: Set<Int> }
+pub data Person is Row { id: Int, names: Set<Text>, emails: Set<Text>, different_from: Set<Int> }
 
 pub data Merge { survivor_id: Int, duplicate_ids: List<Int> }
 

@@ -44,6 +44,10 @@ pub fn merge(manager: TestClient, survivor: Int, duplicates: List<Int>) -> Reply
   )
 }
 
+pub fn merge_sure(manager: TestClient, is_preview: Bool = false) -> Reply {
+  manager.post("/duplicates/merge", json.object().put("preview", is_preview).finish())
+}
+
 pub fn mark_different(rep: TestClient, id: Int, other_id: Int) -> Reply {
   rep.put("/contacts/{id}/different-from/{other_id}", "")
 }

@@ -22,7 +22,9 @@ pub fn add_routes(edit router: http.Router<access.Bearer>) {
     group.change_then("POST /contacts/:id/merge", merge, contacts.page_for_manager)
   })
 
-  router.with(http.Options { cpu: 10s, memory: 1 << 30 }, group => {
+  // There's no way to merge just some of the sure duplicates, so the call has time for a great
+  // many.
+  router.with(http.Options { time_limit: 5m, cpu: 10s, memory: 1 << 30 }, group => {
     group.change("POST /duplicates/merge", merge_sure)
   })
 }
@@ -55,7 +57,7 @@ fn merge(manager: Manager, edit tx: Tx, id: Id<Contacts>, sent: Duplicates) -> C
   check_current(edit tx, member, group)
   differences.check_none_among(edit tx, member, group)
 
-  save(edit tx, manager, id.value, sent.duplicate_ids)
+  save(edit tx, manager, [Merge { survivor_id: id.value, duplicate_ids: sent.duplicate_ids }])
   contacts.changed(id)
 }
 
@@ -63,18 +65,27 @@ data Mode is Json { preview: Bool }
 data Report is Json { merges: List<Merge> }
 
 fn merge_sure(manager: Manager, edit tx: Tx, sent: Mode) -> Report {
-  merges = sure_groups.plan(suggestions.people_to_group(edit tx, manager.member))
-  if not sent.preview {
-    for one in merges { save(edit tx, manager, one.survivor_id, one.duplicate_ids) }
-  }
-
+  // The usual 3 s between statements may not be enough to group a whole book.
+  tx.execute("set local idle_in_transaction_session_timeout = '15s'")
+  keys = suggestions.shared_keys(edit tx, manager.member)
+  marks = differences.read_marks(edit tx, manager.member)
+  merges = sure_groups.plan(sure_groups.people_of(keys, marks))
+  if not sent.preview { save(edit tx, manager, merges) }
   Report { merges }
 }
 
-fn save(edit tx: Tx, manager: Manager, survivor: Int, duplicates: [Int]) {
+// Postgres prepares the table's rules again for each statement, so this sends only one.
+fn save(edit tx: Tx, manager: Manager, merges: [Merge]) {
+  var duplicates = List<Int>(), survivors = Map<Text, Int>()
+  for one in merges {
+    duplicates.extend(one.duplicate_ids)
+    for id in one.duplicate_ids { survivors["{id}"] = one.survivor_id }
+  }
+
   tx.execute("""
     update {access.contacts_to_merge(manager, duplicates)}
-    set merged_into = {survivor}, merged_at = coalesce(merged_at, now()),
+    set merged_into = ({json.AsText(survivors)}::jsonb -> survivor_id::text)::bigint,
+      merged_at = coalesce(merged_at, now()),
       merged_by = coalesce(merged_by, {manager.member.account_id})
     """)
 }

@@ -12,7 +12,7 @@ import ./access { Contacts, Member }
 import ./differences
 import ./inputs { Paging }
 import ./people
-import ./sure_groups { Person }
+import ./sure_groups { SharedKey }
 import ./values { Field }
 
 pub fn add_routes(edit router: http.Router<access.Bearer>) {
@@ -57,24 +57,13 @@ fn pairs(member: Member, compared: [Compared]) -> sql.Rows<Pair> {
     """
 }
 
-// Returns everyone who might be in a sure pair, in order of id, with those of their names and
-// emails that someone else has too. It goes by the same keys and marks as `pairs`.
-pub fn people_to_group(edit tx: Tx, member: Member) -> List<Person> {
-  tx.all<Person>("""
-    select survivor_id as id,
-      coalesce(array_agg(match_key) filter (where field = 'name'), '\{}') as names,
-      coalesce(array_agg(match_key) filter (where field = 'email'), '\{}') as emails,
-      array(
-        select distinct second_survivor from {differences.all_marks(member)} m
-        where first_survivor = counted.survivor_id) as different_from
-    from (
-      select survivor_id, field, match_key, count(*) over (partition by field, match_key) as owners
-      from {access.values(member)} join {access.contacts(member)} on contact.id = contact_id
-      where field in ('name', 'email') and match_key is not null
-      group by field, match_key, survivor_id) counted
-    where owners > 1
-    group by survivor_id having count(distinct field) = 2
-    order by survivor_id
+// Returns each name and email that several people have. It goes by the same keys as `pairs`.
+pub fn shared_keys(edit tx: Tx, member: Member) -> List<SharedKey> {
+  tx.all<SharedKey>("""
+    select field = 'name' as is_name, array_agg(survivor_id) as owners
+    from {access.values(member)} join {access.contacts(member)} on contact.id = contact_id
+    where field in ('name', 'email') and match_key is not null
+    group by field, match_key having min(survivor_id) < max(survivor_id)
     """)
 }
 

@@ -3,11 +3,36 @@
 // Thousands of people may share a name or an email, and one person may have thousands of each. So
 // this never lists every pair of people, nor every pairing of a person's names and emails.
 import sql { Row }
+import ./marks { Mark }
 
-// The names and emails are match keys. A mark only has to be listed by one of its two people.
-pub data Person is Row { id: Int, names: Set<Text>, emails: Set<Text>, different_from: Set<Int> }
+// A name or else an email, with the survivors who have it. One may be listed more than once.
+pub data SharedKey is Row { is_name: Bool, owners: List<Int> }
+
+// A name or an email is known by its place in the list of keys. A mark only has to be listed by one
+// of its two people.
+pub data Person { id: Int, names: Set<Int>, emails: Set<Int>, different_from: Set<Int> }
 
 pub data Merge { survivor_id: Int, duplicate_ids: List<Int> }
+
+// Returns everyone who might be in a sure pair, in order of id.
+pub fn people_of(keys: [SharedKey], marks: [Mark]) -> List<Person> {
+  var names = Map<Int, Set<Int>>(), emails = Map<Int, Set<Int>>(), others = Map<Int, Set<Int>>()
+  for at, key in keys {
+    edit owned = if key.is_name { names } else { emails }
+    for id in key.owners { owned.get_or_insert(id, Set()).add(at) }
+  }
+
+  for mark in marks {
+    others.get_or_insert(mark.first_survivor, Set()).add(mark.second_survivor)
+  }
+
+  emails.keys().filter(id => names.has(id)).sorted().map(id => Person {
+    id,
+    names: names[id],
+    emails: emails[id],
+    different_from: others.get(id) else Set(),
+  })
+}
 
 // Returns a merge for each group, in order of survivor. The people have to be in order of id.
 pub fn plan(people: [Person]) -> List<Merge> {
@@ -25,9 +50,12 @@ pub fn plan(people: [Person]) -> List<Merge> {
   merges
 }
 
+fn are_alike(one: Person, other: Person) -> Bool {
+  one.names.has_any(other.names) and one.emails.has_any(other.emails)
+}
+
 fn is_sure_pair(one: Person, other: Person) -> Bool {
-  one.names.has_any(other.names)
-    and one.emails.has_any(other.emails)
+  are_alike(one, other)
     and not one.different_from.has(other.id)
     and not other.different_from.has(one.id)
 }
@@ -43,7 +71,7 @@ fn take_group(people: [Person], edit ungrouped: Ungrouped, first: Int) -> List<I
   var group: List<Int> = [first], done = 0
   while done < group.size {
     person = people[group[done]]
-    for at in ungrouped.candidates(person) {
+    for at in ungrouped.alike(people, person) {
       if ungrouped.places.has(at) and is_sure_pair(person, people[at]) {
         ungrouped.remove(at, people[at])
         group.push(at)
@@ -63,6 +91,7 @@ data Ungrouped {
   places: Set<Int> = Set(),
   by_name: Owners = Owners {},
   by_email: Owners = Owners {},
+  alike_by_keys: Map<(List<Int>, List<Int>), List<Int>> = Map(),
 }
 
 fn Ungrouped.new(people: [Person]) -> Ungrouped {
@@ -82,8 +111,21 @@ fn Ungrouped.remove(edit self, at: Int, person: Person) {
   @by_email.remove(at, person.emails)
 }
 
+// A crowd of people with the same names and emails only has to be searched for once.
+fn Ungrouped.alike(edit self, people: [Person], person: Person) -> List<Int> {
+  keys = (person.names.keys(), person.emails.keys())
+  found = if @alike_by_keys.get(keys) is some(earlier) {
+    earlier.filter(at => @places.has(at))
+  } else {
+    @candidates(person).filter(at => are_alike(person, people[at]))
+  }
+
+  @alike_by_keys[keys] = found
+  found
+}
+
 // A sure pair shares both a name and an email, so it's enough to look at whichever is rarer.
-fn Ungrouped.candidates(self, person: Person) -> Set<Int> {
+fn Ungrouped.candidates(self, person: Person) -> List<Int> {
   if @by_name.count(person.names) <= @by_email.count(person.emails) {
     @by_name.of_any(person.names)
   } else {
@@ -91,20 +133,20 @@ fn Ungrouped.candidates(self, person: Person) -> Set<Int> {
   }
 }
 
-data Owners { by_key: Map<Text, Set<Int>> = Map() }
+data Owners { by_key: Map<Int, Set<Int>> = Map() }
 
-fn Owners.add(edit self, at: Int, keys: Set<Text>) {
+fn Owners.add(edit self, at: Int, keys: Set<Int>) {
   for key in keys { @by_key.get_or_insert(key, Set()).add(at) }
 }
 
-fn Owners.remove(edit self, at: Int, keys: Set<Text>) {
+fn Owners.remove(edit self, at: Int, keys: Set<Int>) {
   for key in keys { @by_key[key].swap_remove(at) }
 }
 
-fn Owners.count(self, keys: Set<Text>) -> Int { keys.map(key => @by_key[key].size).sum() }
+fn Owners.count(self, keys: Set<Int>) -> Int { keys.map(key => @by_key[key].size).sum() }
 
-fn Owners.of_any(self, keys: Set<Text>) -> Set<Int> {
+fn Owners.of_any(self, keys: Set<Int>) -> List<Int> {
   var found = Set<Int>()
   for key in keys { found.add_all(@by_key[key]) }
-  found
+  found.keys()
 }

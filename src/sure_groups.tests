@@ -4,8 +4,8 @@ import random { Rng }
 fn person(id: Int, names: Str, emails: Str, different_from: [Int] = []) -> Person {
   Person {
     id,
-    names: Set.of(names.char_list().map(letter => "{letter}")),
-    emails: Set.of(emails.char_list().map(letter => "{letter}")),
+    names: Set.of(names.char_list().map(letter => Int(letter))),
+    emails: Set.of(emails.char_list().map(letter => Int(letter))),
     different_from: Set.of(different_from),
   }
 }
@@ -42,6 +42,17 @@ test "a marked pair isn't a link" {
   expect planned([person(1, "a", "x", [2, 3]), person(2, "a", "x"), person(3, "a", "x")]) == "2 [3]"
   marked = [person(1, "a", "xy"), person(2, "a", "xz", [1])]
   expect planned(marked + [person(3, "a", "y"), person(4, "a", "z")]) == "1 [3] / 2 [4]"
+}
+
+test "only those with a shared name and a shared email are grouped, in order of id" {
+  keys = [
+    SharedKey { is_name: false, owners: [9, 2, 9, 4] },
+    SharedKey { is_name: true, owners: [7, 9, 2] },
+  ]
+
+  mark = Mark { first_id: 1, second_id: 2, first_survivor: 9, second_survivor: 2 }
+  two = Person { id: 2, names: Set.of([1]), emails: Set.of([0]), different_from: Set() }
+  expect people_of(keys, [mark]) == [two, Person { ..two, id: 9, different_from: Set.of([2]) }]
 }
 
 // Hands the lower id across every sure pair, until nothing can change.

@@ -105,6 +105,7 @@ type Action =
   | merge(Slot, Slot)
   | merge_three(Slot, Slot, Slot)
   | merge_survivors(Slot, Slot)
+  | merge_sure
 
 // ## The model
 
@@ -192,6 +193,28 @@ fn Model.merge(edit self, kept: Int, duplicates: [Int]) -> Int {
   }
 
   200
+}
+
+data SeenMerge is Json { survivor_id: Int, duplicate_ids: List<Int> }
+
+// Goes by the suggestions, as they were before any of these merges.
+fn Model.merge_sure(edit self) -> List<SeenMerge> {
+  var groups = @people.map(person => List.filled(1, person.ids[0]))
+  for pair in @pairs([:email, :name, :phone]) {
+    if not pair.matches.has("name") or not pair.matches.has("email") { continue }
+    joined = groups.filter(group => group.has(pair.contact_id) or group.has(pair.other_id))
+    groups.retain(group => not joined.has(group))
+    groups.push(joined.flat_map(group => copy group).sorted())
+  }
+
+  var made = List<SeenMerge>()
+  for group in groups.filter(group => group.size > 1).sorted() {
+    if @merge(group[0], group[1..]) == 200 {
+      made.push(SeenMerge { survivor_id: group[0], duplicate_ids: group[1..] })
+    }
+  }
+
+  made
 }
 
 fn Model.contact_count(self) -> Int { @people.sum(person => person.ids.size) }
@@ -344,6 +367,13 @@ fn Model.act(edit self, action: Action) {
     }
     :merge(kept, a) => expect team.merge(admin(), kept, [a]).status() == @merge(kept, [a])
     :merge_survivors(a, b) => @act(:merge(@survivor(a), @survivor(b)))
+    :merge_sure => {
+      preview = team.merge_sure(admin(), is_preview: true)
+      @compare_lists()
+      reply = team.merge_sure(admin())
+      expect json.decode<List<SeenMerge>>(reply.json_at("merges")) == @merge_sure()
+      expect preview.body == reply.body
+    }
     :merge_three(kept, a, b) => {
       expect team.merge(admin(), kept, [a, b]).status() == @merge(kept, [a, b])
     }
@@ -503,7 +533,8 @@ fn play(starts: [Start], actions: [Action]) {
     for start in starts { model.add_contact(start.sent, start.opted_out) }
     for step, action in actions {
       model.act(action)
-      is_merge = action is :merge(_, _) | :merge_three(_, _, _) | :merge_survivors(_, _)
+      is_merge =
+        action is :merge(_, _) | :merge_three(_, _, _) | :merge_survivors(_, _) | :merge_sure
       if is_merge or step % 10 == 9 { model.compare() }
     }
 
@@ -610,5 +641,28 @@ test "the server agrees with the model while imports come between other changes"
 
   play(starts, List.filled_by(30, _ => {
     if rng.chance(0.5) { Action.upload(draw_sheet(edit rng)) } else { draw_action(edit rng) }
+  }))
+}
+
+// In those, few people share both a name and an email.
+fn draw_name_and_email(edit rng: Rng) -> Sent {
+  Sent { ..draw_email(edit rng), second: Typed { ..draw_typed(edit rng), field: :name } }
+}
+
+test "the server agrees with the model while sure duplicates are marked and merged" {
+  set_time_limit(5m)
+  var rng = random.new(each(1..=12))
+  starts = List.filled_by(book_size, _ => {
+    Start { sent: draw_name_and_email(edit rng), opted_out: rng.chance(0.2) }
+  })
+
+  play(starts, List.filled_by(16, step => {
+    (a, b) = (rng.between(1, book_size), rng.between(1, book_size))
+    if step % 8 == 7 { return Action.merge_sure }
+    match rng.below(8) {
+      0..=2 => :learn(a, draw_name_and_email(edit rng))
+      3..=4 => :mark(a, b)
+      else => draw_action(edit rng)
+    }
   }))
 }

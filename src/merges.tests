@@ -1,6 +1,6 @@
 import keys
 import tasks
-import server/scenarios { Reply, anonymous }
+import server/scenarios { Reply, anonymous, kill, start, wait }
 import server/test_db
 import ./team { add_contact, admin, hire, with_server }
 
@@ -228,5 +228,69 @@ test "two different people aren't merged by way of a sure third, and other group
     // Once 3 is known to be neither of the others, they're a group without 3.
     for id in [2, 4] { _ = team.mark_different(admin(), 3, id) }
     expect listed(team.merge_sure(admin())) == "2 [4]"
+  })
+}
+
+// ## Races and failures
+
+// Such as "1 1 3", for each contact's survivor.
+fn survivors() -> Text {
+  ids = test_db.rows("select id from contact").size
+  List.filled_by(ids, at => "{admin().get("/contacts/{at + 1}").int_at("id")}").join(" ")
+}
+
+// Returns the replies to two calls that are made at once.
+fn race(first: concurrent fn() -> Reply, second: concurrent fn() -> Reply) -> List<Reply> {
+  simulate(only: [], () => tasks.map_index(2, i => if i == 0 { first() } else { second() }))
+}
+
+test "when two managers merge the sure duplicates at once, each merge is in one reply" {
+  set_time_limit(5m)
+  with_server(() => {
+    meg = hire("meg", "manager")
+    add_all([pat, pat, ann_wu, ann_wu])
+    replies = race(() => team.merge_sure(admin()), () => team.merge_sure(meg))
+    expect replies.map(reply => listed(reply)).sorted() == ["", "1 [2] / 3 [4]"]
+    expect survivors() == "1 1 3 3"
+  })
+}
+
+test "a mark that races with the call either keeps its pair apart or is refused" {
+  set_time_limit(5m)
+  with_server(() => {
+    add_all([pat, pat, ann_wu, ann_wu])
+    replies = race(() => team.merge_sure(admin()), () => team.mark_different(admin(), 1, 2))
+    expect (listed(replies[0]), replies[1].status(), survivors()) is ("3 [4]", 204, "1 2 3 3")
+      | ("1 [2] / 3 [4]", 409, "1 1 3 3")
+  })
+}
+
+test "a merge by hand that races with the call comes wholly before it or is refused" {
+  set_time_limit(5m)
+  with_server(() => {
+    add_all([pat, pat, ann_wu])
+    replies = race(() => team.merge_sure(admin()), () => team.merge(admin(), 3, [2]))
+    expect (listed(replies[0]), replies[1].status(), survivors()) is ("1 [3]", 200, "1 1 1")
+      | ("1 [2]", 409, "1 1 3")
+  })
+}
+
+test "the sure duplicates are merged together or not at all, whatever fails" {
+  set_time_limit(5m)
+  with_server(() => {
+    add_pair_that_becomes_sure()
+    add_all([ann_wu, ann_wu])
+    manager = admin().with_header("idempotency-key", "k")
+    first = simulate(() => team.merge_sure(manager))
+    merged = test_db.rows("select id from contact where merged_into is not null").size
+    expect merged == 2 or (merged == 0 and first.end is not :status(200))
+
+    // A stalled connection's transaction holds the key until Postgres sees that it has gone.
+    wait(20m)
+    kill()
+    start([])
+
+    // A retry isn't a second call, which would go on to merge 3.
+    expect listed(team.merge_sure(manager)) == "1 [2] / 4 [5]" and survivors() == "1 1 3 4 4"
   })
 }

@@ -65,6 +65,27 @@ data Mode is Json { preview: Bool }
 data Report is Json { merges: List<Merge> }
 
 fn merge_sure(manager: Manager, edit tx: Tx, sent: Mode) -> Report {
+  claim never uses access.deals
+  claim never uses access.notes
+  claim never uses access.values except [suggestions.shared_keys]
+
+  // A preview saves nothing. Otherwise the reply is what was saved, in one go.
+  claim if sent.preview { access.contacts_to_merge never called }
+  claim save.calls.size <= 1
+  claim if succeeds and not sent.preview {
+    any save(_, _, saved) returned _ { saved == result.merges }
+  }
+
+  // Either way, the reply is the plan for the keys and marks that it read before saving anything.
+  claim before suggestions.shared_keys(_, _) { not save called }
+  claim if succeeds {
+    any suggestions.shared_keys(_, _) returned found_keys {
+      any differences.read_marks(_, _) returned found_marks {
+        result.merges == sure_groups.plan(sure_groups.people_of(found_keys, found_marks))
+      }
+    }
+  }
+
   // The usual 3 s between statements may not be enough to group a whole book.
   tx.execute("set local idle_in_transaction_session_timeout = '15s'")
   keys = suggestions.shared_keys(edit tx, manager.member)
@@ -76,9 +97,9 @@ fn merge_sure(manager: Manager, edit tx: Tx, sent: Mode) -> Report {
 
 // Postgres prepares the table's rules again for each statement, so this sends only one.
 fn save(edit tx: Tx, manager: Manager, merges: [Merge]) {
-  var duplicates = List<Int>(), survivors = Map<Text, Int>()
+  duplicates = merges.flat_map(one => copy one.duplicate_ids)
+  var survivors = Map<Text, Int>()
   for one in merges {
-    duplicates.extend(one.duplicate_ids)
     for id in one.duplicate_ids { survivors["{id}"] = one.survivor_id }
   }
 

@@ -16,13 +16,39 @@ pub data Merge { survivor_id: Int, duplicate_ids: List<Int> }
 
 // Returns everyone who might be in a sure pair, in order of id.
 pub fn people_of(keys: [SharedKey], marks: [Mark]) -> List<Person> {
-  var names = Map<Int, Set<Int>>(), emails = Map<Int, Set<Int>>(), others = Map<Int, Set<Int>>()
-  for at, key in keys {
-    edit owned = if key.is_name { names } else { emails }
-    for id in key.owners { owned.get_or_insert(id, Set()).add(at) }
+  claim ids_ascend(result)
+
+  // Nobody is given another's name or email, and nobody loses a mark.
+  claim every person in result {
+    are_owned(keys, person.names, person.id, true)
+      and are_owned(keys, person.emails, person.id, false)
   }
 
-  for mark in marks {
+  claim every person in result {
+    every mark in marks {
+      if mark.first_survivor == person.id { person.different_from.has(mark.second_survivor) }
+    }
+  }
+
+  var names = Map<Int, Set<Int>>(), emails = Map<Int, Set<Int>>(), others = Map<Int, Set<Int>>()
+  for at, key in keys {
+    invariant every id, owned in names { are_owned(keys, owned, id, true) }
+    invariant every id, owned in emails { are_owned(keys, owned, id, false) }
+
+    for owner in key.owners {
+      invariant every id, owned in names { are_owned(keys, owned, id, true) }
+      invariant every id, owned in emails { are_owned(keys, owned, id, false) }
+
+      edit by_owner = if key.is_name { names } else { emails }
+      by_owner.get_or_insert(owner, Set()).add(at)
+    }
+  }
+
+  for at, mark in marks {
+    invariant every done in marks[..at] {
+      others.get(done.first_survivor) is some(ids) and ids.has(done.second_survivor)
+    }
+
     others.get_or_insert(mark.first_survivor, Set()).add(mark.second_survivor)
   }
 
@@ -36,18 +62,82 @@ pub fn people_of(keys: [SharedKey], marks: [Mark]) -> List<Person> {
 
 // Returns a merge for each group, in order of survivor. The people have to be in order of id.
 pub fn plan(people: [Person]) -> List<Merge> {
+  // If a line can be drawn between two people without parting a sure pair, they aren't merged.
+  claim every side: Set<Int> {
+    if parts_no_sure_pair(people, side) {
+      every merge in result {
+        every id in merge.duplicate_ids { side.has(id) == side.has(merge.survivor_id) }
+      }
+    }
+  }
+
+  // No merge has both sides of a mark.
+  claim if ids_ascend(people) {
+    every merge in result { has_no_mark(people, merge) }
+  }
+
   var ungrouped = Ungrouped(people), merges = List<Merge>()
   for first, survivor in people {
+    invariant if ids_ascend(people) {
+      every merge in merges { has_no_mark(people, merge) }
+    }
+
     if not ungrouped.places.has(first) { continue }
     group = take_group(people, edit ungrouped, first)
 
     // Whoever links two different people could be either of them, so that's left to a manager.
     if group.size == 1 or has_mark_among(people, group) { continue }
     duplicate_ids = group[1..].map(at => people[at].id).sorted()
-    merges.push(Merge { survivor_id: survivor.id, duplicate_ids })
+    made = Merge { survivor_id: survivor.id, duplicate_ids }
+    prove every id in made.duplicate_ids {
+      any at in group { people[at].id == id }
+    }
+
+    prove if ids_ascend(people) {
+      every at in 0..people.size {
+        if made.has(people[at].id) { group.has(at) }
+      }
+    }
+
+    prove if ids_ascend(people) { has_no_mark(people, made) }
+    merges.push(made)
   }
 
   merges
+}
+
+spec fn are_owned(keys: [SharedKey], places: Set<Int>, id: Int, is_name: Bool) -> Bool {
+  every at in places {
+    keys.get(at) is some(key) and key.is_name == is_name and key.owners.has(id)
+  }
+}
+
+spec fn Merge.has(self, id: Int) -> Bool { @survivor_id == id or @duplicate_ids.has(id) }
+
+spec fn has_no_mark(people: [Person], merge: Merge) -> Bool {
+  every person in people {
+    if merge.has(person.id) {
+      every id in person.different_from { not merge.has(id) }
+    }
+  }
+}
+
+spec fn ids_ascend(people: [Person]) -> Bool {
+  every i in 0..people.size {
+    every j in 0..i { people[j].id < people[i].id }
+  }
+}
+
+spec fn parts_no_sure_pair(people: [Person], side: Set<Int>) -> Bool {
+  every a in people {
+    every b in people {
+      if (any name in a.names { b.names.has(name) })
+          and (any email in a.emails { b.emails.has(email) })
+          and not (a.different_from.has(b.id) or b.different_from.has(a.id)) {
+        side.has(a.id) == side.has(b.id)
+      }
+    }
+  }
 }
 
 fn are_alike(one: Person, other: Person) -> Bool {
@@ -61,12 +151,25 @@ fn is_sure_pair(one: Person, other: Person) -> Bool {
 }
 
 fn has_mark_among(people: [Person], group: [Int]) -> Bool {
+  claim if not result {
+    every a in group {
+      every b in group { not people[a].different_from.has(people[b].id) }
+    }
+  }
+
   ids = Set.of(group.map(at => people[at].id))
   group.any(at => people[at].different_from.any(id => ids.has(id)))
 }
 
 // Returns `first`, and then the places of all whom sure pairs link to them.
 fn take_group(people: [Person], edit ungrouped: Ungrouped, first: Int) -> List<Int> {
+  claim result.first() == first and every at in result { 0 <= at < people.size }
+  claim every side: Set<Int> {
+    if parts_no_sure_pair(people, side) {
+      every at in result { side.has(people[at].id) == side.has(people[first].id) }
+    }
+  }
+
   ungrouped.remove(first, people[first])
   var group: List<Int> = [first], done = 0
   while done < group.size {

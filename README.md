@@ -53,6 +53,7 @@ Each needs a bearer token, apart from `GET /healthz`. Those in bold are for mana
 | `PUT /contacts/:id/different-from/:other_id` | | Marks two people as different, for good |
 | `GET /contacts/:id/different-from` | | Lists who they've been marked different from |
 | **`POST /contacts/:id/merge`** | `duplicate_ids` | Merges those into this one, or gives 409 `marked_different` or `already_merged` |
+| **`POST /duplicates/merge`** | `preview` | Merges all the sure duplicates (below) |
 
 *Details* are a `source` (`web_form`, `trade_show`, `phone_call` or `other`), `trust?` (`confirmed` or `imported`), `collected_at?` (RFC 3339), and any of `name`, `email`, `phone`, `title` and `company_id`.
 
@@ -82,6 +83,16 @@ The reply has the `counts` of each outcome, and `rows`, each with its `row`, `ou
 
 A large import that keeps conflicting with other writes makes them wait for it, for up to 10 s.
 
+## Sure duplicates
+
+    api /duplicates/merge --json '{"preview": true}'
+
+A *sure pair* is one that `GET /duplicates` suggests with both `name` and `email` among its matches. People who are linked by sure pairs, directly or through others, form a group, which is merged into its lowest id. A group that has two people who are marked as different is left alone. A pair that only becomes sure through these merges waits for the next call.
+
+The reply has all the `merges`, in order of `survivor_id`, each with its `duplicate_ids` ascending. They're saved together or not at all. `"preview": true` gives the same reply and saves nothing.
+
+Like an import, a call that keeps conflicting with other writes makes them wait, for up to 10 s. One that needs longer than that, as with more than about 15,000 duplicates, can give 503 and save nothing while others are writing, so make it when the book is quiet.
+
 ## What keeps the rules
 
 A merge only points the duplicates' rows at the survivor. Values, deals, notes, opt-outs and marks stay where they were added, and a page draws on all of a person's rows. It reads the id and date of every value, and then the rest of each field's newest confirmed value and newest imported one.
@@ -92,16 +103,18 @@ A merge only points the duplicates' rows at the survivor. Values, deals, notes, 
 - The email that anyone else's page shows is always looked up, and they're held exactly when that finds an opt-out. Nobody who's held is on the mailing list. Finding those opt-outs and the lowest id among them is only tested, and so is that the list leaves nobody else out.
 - If a rep's details are accepted, each field becomes a row with its text, and with the source, trust and date that were sent or their defaults. That date is never in the future.
 - The check before a merge only refuses a group that has both sides of a mark. A merge that it allows leaves apart every marked pair that it was given.
+- Going by the shared names, emails and marks that were read, a plan for the sure duplicates only joins people who are linked by a shared name and email at each step, and never has both sides of a mark in one merge. That it finds every group, keeps the lowest id and is in order is only tested.
 - The digits of a phone number that begins with "+" get the same key whatever the team's country is. That they get the right one is only tested.
 - Among the people who were read for an import, a row fits all who have its name and also its email or phone, or just its email if it has no name. Anyone else that it fits is nameless and alone has its email. That it does fit such a person is only tested, and so is keeping track of who has what.
 - When a row that says yes is placed, either the file is refused, or the opt-out and the row's email go to one person: they had them already, or the plan lists them to be saved. No later row takes anything off that list, and a skipped row adds nothing to it. Saving the list is only tested.
 
 **Proved of the whole server:**
-- Every route but the health check needs a signed-in caller. The five in bold above need a manager. No route takes a caller whose token is only checked as the request begins.
-- A merge never reaches the tables of deals, notes or values, so it can't change their number. It only asks to write to the duplicates' rows, and never the survivor's.
-- A merge is only saved if the check for marks let its whole group through. The check for earlier merges is run first too, but what that refuses is only tested.
-- A preview never calls the function that saves an import.
-- Only five handlers write to a contact's row: adding one, importing, opting out, opting back in and merging. Only three write to an account: adding one, and replacing or revoking its token.
+- Every route but the health check needs a signed-in caller. The six in bold above need a manager. No route takes a caller whose token is only checked as the request begins.
+- No merge reaches the tables of deals or notes, so it can't change their number. Nor does one reach the values, except in the statement that finds shared names and emails.
+- A merge by hand only asks to write to the duplicates' rows, and never the survivor's. It's only saved if the check for marks let its whole group through. The check for earlier merges is run first too, but what that refuses is only tested.
+- `POST /duplicates/merge` replies with the plan for the names, emails and marks that it read. Unless it's a preview, it passes just that list to the function that saves merges, once.
+- A preview never calls the function that saves an import, and never asks to write a merge.
+- Only six handlers write to a contact's row: adding one, importing, opting out, opting back in and the two that merge. Only three write to an account: adding one, and replacing or revoking its token.
 
 **The proofs stop at SQL.** They don't say which rows a statement reads or changes, whose a token is, or what JSON is sent. Those about tables go by today's functions in src/access.stet, so a new one there could get around them.
 
@@ -122,8 +135,9 @@ A merge only points the duplicates' rows at the survivor. Values, deals, notes, 
 - That searches ignore case and accents, on drawn spellings and on every accented Latin, Greek and Cyrillic letter below U+2000.
 - That tokens sign in the right people and end when they or an ancestor are revoked, that no reply tells an outsider of a contact, that a misspelled parameter is refused, and that no run of generated requests gets a 500.
 - That a merge is whole under crashes, lost replies and races. test/two_servers.py races two real copies, and merges 10,900 contacts at once.
+- That the sure duplicates are the ones that the suggestions show, and that saving a list of merges does just those. The model covers calls and previews. They're also tested under crashes, lost replies and races with marks and other merges. test/large_merges.py races two real copies, and slow/large_merges.sh does so in a book of 200,000.
 - That an import reads its file, and gives the outcomes and values, as described above, and that it merges nobody and opts nobody back in. The model covers imports, previews and repeats.
 - That an import is whole under crashes and lost replies, and that a repeat changes nothing more, even at the same moment. test/large_imports.py races two real copies with the largest files, and slow/large_imports.sh does so in a book of 200,000.
 - That the shared lists work when one person has 400,000 values or 30,000 people in a row are held, and that slow lists of suggestions don't hold up an opt-out.
 
-**Measured by hand,** with 200,000 contacts: a start or a merge of 9,000 takes about 2 s, and a search 0.2 s. A page or a merge of two takes under 10 ms, but took 50 to 70 ms once two people had 200,000 deals each. `GET /duplicates` takes 5 to 8 s if it has to look through the whole book, and gives 504 at 30 s. Only four of those run at once on a copy. A person with 400,000 values makes their page of the list take about 1 s, and with 8 million their own page takes 11 s. One person's page takes 4 s with a million deals that have the longest titles. A search of 300 characters takes 3 s. The mailing list took 15 to 20 s to pass over 100,000 people in a row who were held by one address. An import of 5,000 rows takes 2 to 4 s, or 5 s while others write, and a repeat 1 s.
+**Measured by hand,** with 200,000 contacts: a start or a merge of 9,000 takes about 2 s, and a search 0.2 s. A page or a merge of two takes under 10 ms, but took 50 to 70 ms once two people had 200,000 deals each. `GET /duplicates` takes 5 to 8 s if it has to look through the whole book, and gives 504 at 30 s. Only four of those run at once on a copy. A person with 400,000 values makes their page of the list take about 1 s, and with 8 million their own page takes 11 s. One person's page takes 4 s with a million deals that have the longest titles. A search of 300 characters takes 3 s. The mailing list took 15 to 20 s to pass over 100,000 people in a row who were held by one address. An import of 5,000 rows takes 2 to 4 s, or 5 s while others write, and a repeat 1 s. Previewing the sure duplicates takes 1.5 s, and merging 5,000 pairs of them 4 s. 5,000 groups of three took 12 s while others wrote, and 100,000 pairs about a minute.

@@ -97,26 +97,26 @@ Like an import, a call that keeps conflicting with other writes makes them wait,
 
 A merge only points the duplicates' rows at the survivor. Values, deals, notes, opt-outs and marks stay where they were added, and a page draws on all of a person's rows. It reads the id and date of every value, and then the rest of each field's newest confirmed value and newest imported one.
 
-**Proved of the code that weighs and gathers rows:**
-- Each field shows one of the person's own values, with its source. However many they have, a confirmed one beats any imported one, and between equals the newest wins. The order of the values doesn't matter. This assumes that the database lists all of a person's values, and returns those that are asked for by id.
-- A person's fields and opt-out come from the rows that were read for them, and from nobody else's. They're opted out exactly when one of those contacts is.
-- The email that anyone else's page shows is always looked up, and they're held exactly when that finds an opt-out. Nobody who's held is on the mailing list. Finding those opt-outs and the lowest id among them is only tested, and so is that the list leaves nobody else out.
-- If a rep's details are accepted, each field becomes a row with its text, and with the source, trust and date that were sent or their defaults. That date is never in the future.
-- The check before a merge only refuses a group that has both sides of a mark. A merge that it allows leaves apart every marked pair that it was given.
-- Going by the shared names, emails and marks that were read, a plan for the sure duplicates only joins people who are linked by a shared name and email at each step, and never has both sides of a mark in one merge. That it finds every group, keeps the lowest id and is in order is only tested.
-- The digits of a phone number that begins with "+" get the same key whatever the team's country is. That they get the right one is only tested.
-- Among the people who were read for an import, a row fits all who have its name and also its email or phone, or just its email if it has no name. Anyone else that it fits is nameless and alone has its email. That it does fit such a person is only tested, and so is keeping track of who has what.
-- When a row that says yes is placed, either the file is refused, or the opt-out and the row's email go to one person: they had them already, or the plan lists them to be saved. No later row takes anything off that list, and a skipped row adds nothing to it. Saving the list is only tested.
+**Proved of the code that decides,** going by the rows that were read:
+- Each field shows one of the person's own values, with its source. However many they have, a confirmed one beats any imported one, and between equals the newest wins. The order of the values doesn't matter.
+- A person's fields and opt-out come from their own contacts, and from nobody else's. They're opted out exactly when one of those contacts is.
+- Someone who hasn't opted out is held exactly when looking up the email on their page finds an opt-out. Nobody who's held is on the mailing list. The lookup is only tested, and so is that the list leaves nobody else out.
+- When a rep adds a contact or its values, each field keeps its text, and the source, trust and date that were sent or their defaults. That date is never in the future. For an import, this is only tested.
+- A phone number that begins with "+" is read the same whatever the team's country is. That it's read correctly is only tested.
+- The check for marks refuses a merge by hand exactly when its group has two people who are marked as different.
+- Each merge of sure duplicates only has people who are linked by sure pairs, and no two of them are marked as different. That every group is found, that nobody is in two merges, that the lowest id survives and that the list is in order are only tested.
+- A row of an import fits everyone who has its name and also its email or phone, or just its email if the row has no name. Anyone else that it fits is nameless and alone has its email. That it does fit such a person, and that its values go to the person it fits, are only tested.
+- If a row says yes to `opted_out` and the file isn't refused, the import plans for one person to be opted out and to have the row's email. No later row undoes that, and a skipped row plans nothing. This doesn't cover an email that was dropped, so that address can stay on the mailing list (REVIEWS.md, bug 1).
 
 **Proved of the whole server:**
-- Every route but the health check needs a signed-in caller. The six in bold above need a manager. No route takes a caller whose token is only checked as the request begins.
-- No merge reaches the tables of deals or notes, so it can't change their number. Nor does one reach the values, except in the statement that finds shared names and emails.
-- A merge by hand only asks to write to the duplicates' rows, and never the survivor's. It's only saved if the check for marks let its whole group through. The check for earlier merges is run first too, but what that refuses is only tested.
-- `POST /duplicates/merge` replies with the plan for the names, emails and marks that it read. Unless it's a preview, it passes just that list to the function that saves merges, once.
-- A preview never calls the function that saves an import, and never asks to write a merge.
-- Only six handlers write to a contact's row: adding one, importing, opting out, opting back in and the two that merge. Only three write to an account: adding one, and replacing or revoking its token.
+- Every route but the health check needs a signed-in caller, and the six in bold above need a manager. That a revoked token also stops a request that's still arriving is only tested.
+- No merge touches deals or notes, so it can't change their number. Nor does one touch the values, except to look for shared names and emails.
+- A merge by hand is only saved if its whole group passed the check for marks, and it only asks to change the duplicates' rows. That it refuses a contact who's already merged is only tested.
+- `POST /duplicates/merge` replies with the merges that it planned. Unless it's a preview, it asks to save just those, once.
+- A preview, of an import or of the sure duplicates, skips the step that saves.
+- Only six routes write to a contact's row: adding one, importing, opting out, opting back in and the two that merge. Only three write to an account: adding one, and replacing or revoking its token.
 
-**The proofs stop at SQL.** They don't say which rows a statement reads or changes, whose a token is, or what JSON is sent. Those about tables go by today's functions in src/access.stet, so a new one there could get around them.
+**The proofs don't cover reading or saving.** They don't say that a request or a file is read correctly, whose a token is, which rows a statement reads or changes, or what JSON is sent. So it's only tested that all of a person's rows are found, that an import saves what it planned, and that a merge points its duplicates at the right survivor. The proofs about tables go by today's functions in src/access.stet, so a new one there could get around them.
 
 **Checked by the database at every commit,** whichever route or program writes:
 - Two contacts that are marked as different never have one survivor, and a mark is never changed or deleted.

@@ -35,3 +35,48 @@ Each of these follows the ticket or the notes, and each was seen.
 - **A large merge holds up other writes.** While 40,000 pairs were merged, adding a contact and recording an opt-out took 12.6 s together. All were saved. Sending that call again with its `Idempotency-Key` gives 409 `already_done`, so a manager who lost the reply can't get the list. With 5,000 pairs the reply is sent again.
 - **A file that was accepted can be refused the second time.** `name,email,opted_out / Ann Wu,info@acme.com, / ,info@acme.com,yes / Bob Ray,info@acme.com,` gives 200 and then 400. Nothing is lost, but a rep who retries is told that the file failed.
 - **A rep can empty a contact for good.** One removed a person's confirmed name and email, and nothing on the page shows that they were there.
+
+## 2027-01-07, a second review, at 98b6b77
+
+The code is the same, so bugs 1 and 2 are still open, and the numbers go on from them.
+
+Tried on the built server: searches in both cases of 1,000 or more letters; odd addresses, amounts, patches, queries, cursors and settings; every list at 1, 2 and 7 to a page; one idempotency key on different requests, and a replay whose token is revoked on the way; uploads cut short; ended database connections; up to 16 different imports at once; 5,000 rows that each fit 5,000 people; merges in a book with 10,000 marks; and repeated reads in a book of 200,000 with common names, switchboards, deals, notes and marks, including its whole mailing list. No data was lost, and no outsider saw any of the book. There were three bugs, and the last two are small.
+
+### Bug 3. An address with non-ASCII punctuation at its ends is taken for another address, so an opt-out misses
+
+**Input.** Add Pat Lee, pat@example.com. Then import this, where the address is in a word processor's curly quotes:
+
+    name,email,opted_out
+    Pat Lee,“pat@example.com”,yes
+
+**Right answer.** Either the file is refused, as it is when the quotes are straight, or pat@example.com leaves the mailing list. NOTES.md says that an email that isn't an address is refused, and no domain ends in a quotation mark. Rule 12 says that no address from a row that says yes is left on the list.
+
+**What it did.** It gave 200, with `added` and `"dropped": []`. It added a second, opted-out Pat Lee, whose email includes the quotes, and the first stayed on the mailing list. The same happens with `«…»`, or with `，`, `。`, `；`, `’` or `…` after the address. Unlike bug 1, no cell is dropped and the row needs no phone, so nothing in the reply hints at it, and refusing a yes with a dropped email won't mend it.
+
+`POST /contacts` accepts each of these too. And a row that fitted Bo Li by name and phone replaced bo@x.org on Bo's page with “bo@x.org”.
+
+### Bug 4. A search doesn't ignore the case of the Turkish ı
+
+**Input.** Add "Ayşe Yılmaz" and "MEHMET YILDIZ". Search the contacts for `YILMAZ`, and for `Yıldız`. Then import two people, whose companies are "Yapı Kredi" and "YAPI KREDİ".
+
+**Right answer.** Each search finds its person, and the import adds one company. NOTES.md says that a search ignores case on both sides, and README.md says so of an import's company. I is the capital of ı, and suggestions do pair "Yılmaz" with "YILMAZ".
+
+**What it did.** Both searches gave no items, so a rep would add them again. The import added two companies, which can't be merged or deleted. No other letter whose capital is one character was missed.
+
+### Bug 5. A middle initial counts when the first name is an initial too
+
+**Input.** Add J. Smith, js@x.org, and a contact who's only named J. A. Smith. Ask for the first one's duplicates. Then import `name,email / J. A. Smith,js@x.org`.
+
+**Right answer.** The two are suggested by name, and the row goes to J. Smith. NOTES.md says that names match whatever their middle initials, and gives no exception.
+
+**What it did.** Nothing was suggested, and the row was `added` as a third contact.
+
+### For the owner to decide
+
+Each of these was seen, and the notes allow it.
+
+- **An opt-out doesn't cover another spelling of an international domain.** With pat@münchen.de opted out, pat@xn--mnchen-3ya.de isn't held, though it's the same mailbox. Nor does pat@example.com hold the same address in full-width letters.
+- **Changing a leaked `ADMIN_TOKEN` doesn't end the tokens that it handed out.** A manager's token from the old one still worked after the restart. `GET /accounts` doesn't say who asked for a token or when, so each has to be revoked or replaced.
+- **Suggestions are slow for up to a minute after a new book is filled by `POST /contacts`.** With 4,000 people, `GET /duplicates` took 10 s, and then 0.02 s once Postgres had analyzed the tables. With case 8's 5,000 Test Users it gave 504 in one run of two. Filling the book by imports avoids this.
+- **Large imports at the same moment can be refused.** With two copies, and a few other writes a second, one of four files of 5,000 rows got 503, and so did five of eight. Those saved nothing. All went through on one quiet copy, and so did 16 files of 600 on the busy two. README.md only warns of a 503 for the sure duplicates.
+- **A search misses some spellings of the same thing.** `O'Brien` doesn't find "O’Brien", and `4155550177` doesn't find "(415) 555-0177". A Korean name, or a Japanese が, that's stored in its separate parts isn't found by the usual form. Suggestions match all of these.

@@ -114,3 +114,21 @@ test "two spellings have one plain text just when a search takes them for the sa
     expect plain_text("{c}") == "{plain_form(c)}"
   }
 }
+
+test "a Turkish name is found in capitals or without them, and its company is added once" {
+  with_server(() => {
+    for name in ["Ayşe Yılmaz", "MEHMET YILDIZ"] { add_both(name) }
+    for search in ["YILMAZ", "yilmaz"] { expect_found(search, [1]) }
+    expect_found("Yıldız", [2])
+
+    file = "email,company / a@x.org,Yapı Kredi / b@x.org,YAPI KREDİ"
+    expect team.import_rows(admin(), file).int_at("counts.added") == 2
+    expect admin().get("/companies").int_at("items.size") == 3
+    expect admin().get("/companies?search=yapi").json_at("items")
+      == `[{"id":3,"name":"Yapı Kredi"}]`
+
+    // This time the company is one that's already saved.
+    _ = team.import_rows(admin(), "email,company / c@x.org,yapi kredi")
+    expect admin().get("/contacts/5").int_at("company.company_id") == 3
+  })
+}

@@ -28,7 +28,7 @@ fn expect_found(search: Str, ids: [Int]) {
 const spellings: List<List<Text>> = [
   ["e", "E", "é", "É", "e\u{301}", "ệ", "e\u{323}\u{302}", "Ê\u{323}"],
   ["n", "N", "ñ", "N\u{303}"],
-  ["i", "I", "İ", "ï", "i\u{308}"],
+  ["i", "I", "ı", "İ", "ï", "i\u{308}"],
   ["ø", "Ø", "ǿ", "ø\u{301}"],
   ["α", "Α", "ά", "Ά", "ἄ", "α\u{301}"],
   ["е", "Е", "ё", "е\u{308}"],
@@ -82,6 +82,18 @@ test "every accented Latin, Greek and Cyrillic letter matches its parts, and its
       for form in forms { expect_found(form, [3 * at + 1, 3 * at + 2, 3 * at + 3]) }
     }
   })
+}
+
+test "every letter is the same as its capital and its small letter, to a search and to an import" {
+  letters =
+    chars_where(c => unicode.is_letter(c) and unicode.upper_char(c) != unicode.lower_char(c))
+  expect letters.size > 2_500
+  for letter in letters {
+    for other in [unicode.upper_char(letter), unicode.lower_char(letter)] {
+      expect (letter, plain_text("{letter}")) == (letter, plain_text("{other}"))
+      expect pattern("{letter}").contains("{other}") and pattern("{other}").contains("{letter}")
+    }
+  }
 }
 
 test "each ASCII character in a search stands for itself" {

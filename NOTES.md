@@ -36,7 +36,8 @@
 - A merge is done whole or not at all. It doesn't need to have been suggested.
 - Anyone on the team can mark two people as different, unless they're already merged.
 - Suggestions and searches use all of a person's values, including those that lost. People who are marked as different aren't suggested.
-- A search of contacts or of companies ignores case and accents, on both sides, whether or not an accent was typed as a separate character. Hebrew and Arabic vowel marks count as accents, and "й" matches "и". Letters such as ø and ß don't match o and ss. A search that's only accents finds any text.
+- A search of contacts or of companies ignores case and accents, on both sides, whether or not an accent was typed as a separate character. Hebrew and Arabic vowel marks count as accents, and "й" matches "и". So that Turkish names are found, i, I, ı and İ are one letter. Letters such as ø and ß don't match o and ss. A search that's only accents finds any text.
+- An import compares a company's name as a search does, with the companies that are already saved too.
 - A search of contacts doesn't look at their company.
 - A suggestion's score adds 4 for a shared email, 2 for a phone and 1 for a name.
 - Names match whatever their case, accents, punctuation, honorifics, middle initials and word order. An apostrophe, or a ´ or ` typed for one, joins its two sides and other punctuation parts them, so "O'Brien" matches "OBrien" and not "O Brien". An initial is one letter of any script but Chinese, Japanese or Korean. Spaces inside a name count, so "王小明" misses "王 小明". Nicknames and typos don't match.

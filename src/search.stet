@@ -35,6 +35,7 @@ fn is_accent(c: Char) -> Bool {
 // A character that has several parts which aren't accents, such as the Japanese が, stays whole.
 fn plain_form(c: Char) -> Char {
   if not may_have_forms(c) { return c }
+  if c == 'ı' { return 'i' }  // Its capital is I, but folding leaves it alone.
 
   parts = unicode.nfd("{c}").chars.filter(part => not is_accent(part))
   unicode.fold_char(if parts is [only] { only } else { c })

@@ -139,6 +139,33 @@ test "yes opts a person out and holds their address, and no does nothing" {
   })
 }
 
+const pat_lee: Str = `"name":"Pat Lee","email":"pat@example.com","phone":"415 555 0100"`
+const opt_out_header: Str = "name,email,phone,opted_out"
+
+test "a yes whose email is dropped refuses the file, and one whose email is blank doesn't" {
+  with_server(() => {
+    add_earlier(pat_lee)
+    before = whole_book()
+    for email in [
+      "pat@example.com;",
+      "Pat Lee <pat@example.com>",
+      "n/a",
+      "pat@example.com\u{200b}",
+    ] {
+      for phone in ["415 555 0199", "415 555 0100"] {
+        file = "{opt_out_header} / Ann Wu,ann@example.com,, / Pat Lee,{email},{phone},yes"
+        for more in ["", "&preview=true"] {
+          expect is_refused(import_rows(admin(), file, "{show_query}{more}"), "row 3")
+        }
+      }
+    }
+
+    expect whole_book() == before
+    reply = import_rows(admin(), "{opt_out_header} / Pat Lee,,415 555 0100,yes")
+    expect outcomes(reply) == "2 updated [1]" and page(1).json_at("opted_out") == "true"
+  })
+}
+
 test "a bad row or query refuses the whole file, in a preview too" {
   with_server(() => {
     (rep, good) = (hire("rep"), "name,email,opted_out / Ann Wu,ann@x.org,no")

@@ -37,6 +37,10 @@ pub fn Badge.entries(self) -> List<Entry> {
 
 // Returns the rows that aren't blank.
 pub fn badges(file: [u8], ignore: [Text], home: Home) -> List<Badge> {
+  claim if succeeds {
+    every badge in result { not (badge.opts_out and badge.dropped.has(:email)) }
+  }
+
   rows = trimmed_rows(file)
   error.check(not rows.is_empty() and not is_blank(rows[0]), "row 1 has to name the columns")
   places = find_columns(rows[0], ignore)
@@ -115,6 +119,11 @@ fn Cells.text(self, column: Column) -> Str {
 }
 
 fn Cells.badge(self, home: Home) -> Badge {
+  // A yes keeps whatever address its row gives, so that the opt-out can hold it.
+  claim if succeeds and result.opts_out and not @text(:email).is_empty() {
+    result.email?.text == unicode.trim(@text(:email)) and result.email?.match_key is not none
+  }
+
   parts = [@text(:name), @text(:first_name), @text(:last_name)]
   name = parts.filter(part => not part.is_empty()).join(" ")
 

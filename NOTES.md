@@ -15,7 +15,7 @@
 9. Once an account's token is revoked, no token that descends from it, or from an earlier one of that account, works again.
 10. Importing a file again with the same query, straight afterward or at the same moment, changes nothing more.
 11. An import is saved whole or not at all, and a preview saves nothing.
-12. An import merges nobody and opts nobody back in, and leaves no address from a row that says yes on the mailing list.
+12. An import merges nobody and opts nobody back in. One that's accepted has dropped no email from a row that says yes, and leaves none of those on the mailing list.
 13. `POST /duplicates/merge` only merges people who were linked by sure pairs when it began.
 14. Its preview changes nothing. Otherwise its reply lists exactly the merges that were saved, and they're saved together or not at all.
 

@@ -77,7 +77,7 @@ Rows go in order, and each sees what earlier ones did. A row *fits* everyone who
 | `added` | It fits nobody, and becomes a contact |
 | `updated`, `unchanged` | It fits one person, who gets whatever is new |
 
-A value isn't new if the person has it with the same text, source, trust and date, nor is a note whose text they have. `company` is the lowest-numbered company of that name, whatever its case and accents, and is added if there's none. `opted_out` is yes, true or 1, which opts the person out, or no, false or 0, which does nothing. Any other word refuses the file, and so does a yes on a row that would be skipped.
+A value isn't new if the person has it with the same text, source, trust and date, nor is a note whose text they have. `company` is the lowest-numbered company of that name, whatever its case and accents, and is added if there's none. `opted_out` is yes, true or 1, which opts the person out, or no, false or 0, which does nothing. Any other word refuses the file, and so does a yes on a row that would be skipped, or whose email would be dropped. A blank email isn't a dropped one.
 
 The reply has the `counts` of each outcome, and `rows`, each with its `row`, `outcome`, `contact_ids` and `dropped`. `preview=true` saves nothing, and leaves those who'd be new out of `contact_ids`. A refusal names the row or column, and saves nothing. Sending a file again changes nothing more.
 
@@ -106,7 +106,7 @@ A merge only points the duplicates' rows at the survivor. Values, deals, notes, 
 - The check for marks refuses a merge by hand exactly when its group has two people who are marked as different.
 - Each merge of sure duplicates only has people who are linked by sure pairs, and no two of them are marked as different. That every group is found, that nobody is in two merges, that the lowest id survives and that the list is in order are only tested.
 - A row of an import fits everyone who has its name and also its email or phone, or just its email if the row has no name. Anyone else that it fits is nameless and alone has its email. That it does fit such a person, and that its values go to the person it fits, are only tested.
-- If a row says yes to `opted_out` and the file isn't refused, the import plans for one person to be opted out and to have the row's email. No later row undoes that, and a skipped row plans nothing. This doesn't cover an email that was dropped, so that address can stay on the mailing list (REVIEWS.md, bug 1).
+- If a row says yes to `opted_out` and the file isn't refused, whatever is in its email cell is kept, and the import plans for one person to be opted out and to have that email. No later row undoes that, and a skipped row plans nothing. Finding a row's cells, and which words are a yes, are only tested.
 
 **Proved of the whole server:**
 - Every route but the health check needs a signed-in caller, and the six in bold above need a manager. That a revoked token also stops a request that's still arriving is only tested.

@@ -36,7 +36,8 @@ test "a company is added once, as it's first spelled, and never for a skipped ro
 
 test "a yes on a row that would be skipped refuses the file" {
   var plan = empty_plan()
-  file = "name,email,opted_out\nAnn,a@x.org,\nBob,a@x.org,\n{each(",a@x.org", "Ann,n/a")},yes"
+  file =
+    "name,email,opted_out\nAnn,a@x.org,\nBob,a@x.org,\n{each(",a@x.org", "Ann,n/a", "Ann,")},yes"
   expect plan.outcomes(file) fails error.Error { status: 400, .. }
 }
 

@@ -134,6 +134,10 @@ fn Cells.badge(self, home: Home) -> Badge {
     if not text.is_empty() and not badge.accept(column, text, home) { badge.dropped.push(column) }
   }
 
+  if badge.opts_out and badge.dropped.has(:email) {
+    fail error.bad_request("row {@row} opts out, but its email isn't an address")
+  }
+
   badge
 }
 

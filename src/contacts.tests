@@ -71,6 +71,21 @@ test "bad details are refused, and nothing is saved" {
   })
 }
 
+test "an email may have letters of any script, but only ASCII's punctuation" {
+  with_server(() => {
+    ann = hire("ann")
+    _ = team.add_contact(ann, `"name":"Pat"`)
+    bad = ["«pat@example.com»", "pat@example.com。", "pat@example.com…", "o’brien@example.com"]
+    good = ["o'brien@example.com", "pat@münchen.de", "用户@例子.中国", "pat@उदाहरण.भारत"]
+    for (path, status) in [("/contacts", 201), ("/contacts/1/values", 200)] {
+      for email in bad[..] + good {
+        body = json.object().text("source", "web_form").text("email", email).finish()
+        expect ann.post(path, body).status() == if bad.has(email) { 400 } else { status }
+      }
+    }
+  })
+}
+
 test "a retry doesn't add a contact twice, even if a reply is lost" {
   with_server(() => {
     ann = hire("ann").with_header("idempotency-key", "k")

@@ -249,3 +249,20 @@ test "whatever key a name was stored with, it has today's once the server has st
     ).size == 750
   })
 }
+
+test "an email that was stored in curly quotes is still shown, listed and merged" {
+  old_people: Sql = """
+    insert into contact select from generate_series(1, 3);
+    insert into field_value
+      (contact_id, field, text, match_key, source, trust, collected_at, added_by)
+    select id, field, text, text, 'other', 'imported', now(), 1
+    from contact, (values ('name', 'pat'), ('email', '“pat@example.com”')) typed (field, text)
+    """
+  with_old_rows([old_people], () => {
+    expect admin().get("/contacts/1").text_at("email.text") == "“pat@example.com”"
+    expect admin().get("/contacts?opted_out=false").int_at("items.size") == 3
+    expect team.merge(admin(), 2, [3]).status() == 200
+    expect team.merge_sure(admin()).json_at("merges") == `[{"survivor_id":1,"duplicate_ids":[2]}]`
+    expect admin().get("/contacts/3").text_at("email.text") == "“pat@example.com”"
+  })
+}

@@ -166,6 +166,16 @@ test "a yes whose email is dropped refuses the file, and one whose email is blan
   })
 }
 
+test "an address in curly quotes is dropped, and isn't taken for another" {
+  with_server(() => {
+    add_earlier(pat_lee)
+    row = "{opt_out_header} / Pat Lee,“pat@example.com”,415 555 0100"
+    expect is_refused(import_rows(admin(), "{row},yes"), "row 2")
+    expect import_rows(admin(), "{row},no").json_at("rows.0.dropped") == `["email"]`
+    expect page(1).text_at("email.text") == "pat@example.com"
+  })
+}
+
 test "a bad row or query refuses the whole file, in a preview too" {
   with_server(() => {
     (rep, good) = (hire("rep"), "name,email,opted_out / Ann Wu,ann@x.org,no")

@@ -120,6 +120,25 @@ test "what isn't an address has no key" {
   expect of_email(each("", "n/a", "ann@", "@acme.com", "a@b@acme.com", "ann lee@acme.com")) is none
 }
 
+test "anywhere in an address, a letter of any script is fine, and punctuation or a symbol isn't" {
+  for code in 128..0x3_0000 {
+    c = Char.of(u32(code)) else continue
+    kind = unicode.category(c).label
+    for email in [
+      "{c}pat@x.org",
+      "p{c}at@x.org",
+      "pat+{c}@x.org",
+      "pat@x{c}y.org",
+      "pat@x.org{c}",
+    ] {
+      if kind[0] is 'P' | 'S' { expect (email, of_email(email)) == (email, none) }
+      if kind[0] is 'L' | 'M' and not unicode.is_default_ignorable(c) {
+        expect of_email(email) is not none
+      }
+    }
+  }
+}
+
 test "one North American number is known however it's typed" {
   phone = each(
     "(415) 555-0100",

@@ -44,6 +44,7 @@
 - Emails match whatever their case and "+tag", and at Gmail whatever their dots.
 - Phones match in international form, and their extensions have to match too. A zero after the country code is ignored, even in Italy. The only dialing prefixes that are known are 0 and 00, and in North America 1 and 011, so a number that's typed with Russia's 8 or Australia's 0011 misses its duplicates. A number keeps the country that it was read in when it was entered.
 - An email that isn't an address is refused, and so is a phone with words in it, or with under 5 or over 18 digits.
+- An email with punctuation or a symbol from outside ASCII, anywhere in it, isn't an address. Letters of any script are fine. One that's already saved stays as it is, and doesn't match the address without those marks.
 - A name in a query string that the route doesn't read is refused with 400, as one in a body is. A route that takes no body ignores one.
 - A name, a title, an email or a phone has up to 300 characters, which can't all be spaces but may all be invisible. A request has up to 64 KiB, apart from an import.
 - A deal has one contact, and its amount is in cents of the team's one currency, up to 15 digits.

@@ -52,7 +52,7 @@ fn words_of(name: Str) -> List<Text> {
 
 // Ignores case, a "+tag", and the dots that Gmail ignores. Returns none if it isn't an address.
 pub fn of_email(email: Str) -> Text? {
-  if not account.is_email(unicode.trim(email)) { return none }
+  if not is_address(unicode.trim(email)) { return none }
 
   address = unicode.name_key(email)
   (tagged, after_at) = address.cut('@')
@@ -61,6 +61,12 @@ pub fn of_email(email: Str) -> Text? {
   if domain is "gmail.com" | "googlemail.com" { return "{mailbox.replace(".", "")}@gmail.com" }
 
   "{mailbox}@{domain}"
+}
+
+// The library allows any visible character from outside ASCII, such as a curly quote.
+fn is_address(text: Str) -> Bool {
+  account.is_email(text)
+    and not text.chars.any(c => Int(c) >= 128 and unicode.is_punctuation_or_symbol(c))
 }
 
 // ## Phones

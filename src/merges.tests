@@ -231,6 +231,63 @@ test "two different people aren't merged by way of a sure third, and other group
   })
 }
 
+// ## Names that clash
+
+// The people of each set share an email of its own.
+fn add_sets(sets: [List<Text>]) {
+  for at, names in sets {
+    for name in names {
+      _ = add_contact(admin(), "\"name\":\"{name}\",\"email\":\"{at}@x.org\"")
+    }
+  }
+}
+
+test "a group with names that clash is left alone, though it's suggested and can be merged by hand" {
+  with_server(() => {
+    add_sets([
+      ["Mr Lee", "Mrs Lee"],
+      ["John A. Smith", "John B. Smith"],
+      ["A. Ravi Kumar", "B. Ravi Kumar"],
+      ["Mr Pat Lee", "Pat Lee", "MS. PAT LEE"],
+      ["Ann Wu", "Ann Wu"],
+    ])
+
+    for is_preview in [true, false] {
+      expect listed(team.merge_sure(admin(), is_preview)) == "10 [11]"
+    }
+
+    expect survivors() == "1 2 3 4 5 6 7 8 9 10 10"
+    pairs = admin().get("/duplicates")
+    expect pairs.int_at("items.size") == 6
+    for at in 0..6 {
+      expect pairs.json_at("items.{at}.matches") == `["email","name"]`
+    }
+
+    expect team.merge(admin(), 1, [2]).status() == 200
+  })
+}
+
+test "other honorifics, and initials that are the same or left out, don't clash" {
+  with_server(() => {
+    add_sets([
+      ["Dr Ann Wu", "Ms Ann Wu", "Mrs Ann Wu"],
+      ["John A. Smith", "SMITH, John a", "Mr John Smith"],
+    ])
+
+    expect listed(team.merge_sure(admin())) == "1 [2, 3] / 4 [5, 6]"
+  })
+}
+
+test "a name that no longer shows still clashes, but not with the same person's others" {
+  with_server(() => {
+    add_sets([["Mr Pat Lee", "Mrs Pat Lee"], ["Mr Jo Day", "Jo Day"]])
+    page = admin().post("/contacts/1/values", `{"source":"phone_call","name":"Pat Lee"}`)
+    expect page.text_at("name.text") == "Pat Lee"
+    add_values(3, `"name":"Mrs Jo Day"`)
+    expect listed(team.merge_sure(admin())) == "3 [4]"
+  })
+}
+
 // ## Races and failures
 
 // Such as "1 1 3", for each contact's survivor.

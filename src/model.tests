@@ -22,7 +22,16 @@ type Trust = imported | confirmed
 
 // Two values with one `meaning` are the same name, address or number.
 type Meaning = Int where 0 <= it < 3
-data Typed { field: Field, meaning: Meaning, is_respelled: Bool }
+type Honorific = mr | mrs | ms | miss | mx
+type Initial = q | r
+
+data Typed {
+  field: Field,
+  meaning: Meaning,
+  is_respelled: Bool,
+  honorific: Honorific? = none,  // These two only count in a name.
+  initial: Initial? = none,
+}
 
 fn Typed.text(self) -> Text {
   spellings: List<(Text, Text)> = match @field {
@@ -41,7 +50,19 @@ fn Typed.text(self) -> Text {
     :company => companies.map(name => (copy name, copy name))
   }
 
-  if @is_respelled { spellings[@meaning].1 } else { spellings[@meaning].0 }
+  text = if @is_respelled { spellings[@meaning].1 } else { spellings[@meaning].0 }
+  if @field != :name { return text }
+  "{@honorific?.name else ""} {text} {@initial?.name else ""}".trim()
+}
+
+fn Typed.initials(self) -> Text {
+  "{if @text().contains("Q.") { "q" } else { "" }}{@initial?.name else ""}"
+}
+
+fn Typed.clashes_with(self, other: Typed) -> Bool {
+  if @field != :name or other.field != :name or @meaning != other.meaning { return false }
+  (@honorific == :mr and other.honorific is some(:mrs | :ms | :miss))
+    or (@initials() != "" and other.initials() != "" and @initials() != other.initials())
 }
 
 const companies: List<Text> = ["Acme", "Globex", "Initech"]
@@ -195,6 +216,11 @@ fn Model.merge(edit self, kept: Int, duplicates: [Int]) -> Int {
   200
 }
 
+fn Model.has_clash_among(self, survivors: [Int]) -> Bool {
+  owned = survivors.flat_map(id => @people[@place(id)].facts.map(fact => (id, fact.typed)))
+  owned.any(one => owned.any(other => one.0 != other.0 and one.1.clashes_with(other.1)))
+}
+
 data SeenMerge is Json { survivor_id: Int, duplicate_ids: List<Int> }
 
 // Goes by the suggestions, as they were before any of these merges.
@@ -209,7 +235,7 @@ fn Model.merge_sure(edit self) -> List<SeenMerge> {
 
   var made = List<SeenMerge>()
   for group in groups.filter(group => group.size > 1).sorted() {
-    if @merge(group[0], group[1..]) == 200 {
+    if not @has_clash_among(group) and @merge(group[0], group[1..]) == 200 {
       made.push(SeenMerge { survivor_id: group[0], duplicate_ids: group[1..] })
     }
   }
@@ -663,6 +689,36 @@ test "the server agrees with the model while sure duplicates are marked and merg
       0..=2 => :learn(a, draw_name_and_email(edit rng))
       3..=4 => :mark(a, b)
       else => draw_action(edit rng)
+    }
+  }))
+}
+
+// In those, names hardly ever clash.
+fn draw_styled_name(edit rng: Rng) -> Sent {
+  name = Typed {
+    field: :name,
+    meaning: rng.below(2),
+    is_respelled: rng.chance(0.2),
+    honorific: draw<Honorific?>(edit rng, [none, none, :mr, :mr, :mrs, :ms, :miss, :mx]),
+    initial: draw<Initial?>(edit rng, [none, none, none, :q, :r]),
+  }
+
+  Sent { ..draw_email(edit rng), second: name }
+}
+
+test "the server agrees with the model about which sure duplicates have names that clash" {
+  set_time_limit(5m)
+  var rng = random.new(each(1..=12))
+  starts =
+    List.filled_by(book_size, _ => Start { sent: draw_styled_name(edit rng), opted_out: false })
+
+  play(starts, List.filled_by(9, step => {
+    (a, b) = (rng.between(1, book_size), rng.between(1, book_size))
+    if step % 3 == 2 { return Action.merge_sure }
+    match rng.below(4) {
+      0..=1 => :learn(a, draw_styled_name(edit rng))
+      2 => :remove_shown(a, :name)
+      else => :merge_survivors(a, b)
     }
   }))
 }

@@ -1,7 +1,7 @@
 # Notes
 
 ## Open questions
-- What should `POST /duplicates/merge` do with a group that has two people who are marked as different, and are linked through a third? Merging it would break rule 2. For now that whole group is left alone, since nothing says which of the two the third is, and the other groups are merged. The reply doesn't mention it, and its pairs stay in `GET /duplicates`.
+- Are initials in another order "the same"? For now they aren't, so "J. A. Smith" clashes with "A. J. Smith", and not with "Smith, J. A.". A wrong merge can't be undone, while a manager can still merge a pair that's left.
 
 ## Rules that must always hold
 1. If any merged contact had opted out of mail, the survivor is opted out too.
@@ -18,6 +18,7 @@
 12. An import merges nobody and opts nobody back in. One that's accepted has dropped no email from a row that says yes, and leaves none of those on the mailing list.
 13. `POST /duplicates/merge` only merges people who were linked by sure pairs when it began.
 14. Its preview changes nothing. Otherwise its reply lists exactly the merges that were saved, and they're saved together or not at all.
+15. Merging the sure duplicates never joins two people whose names clash, even by way of a third.
 
 ## Other rules
 - Someone who hasn't opted out is *held* while the email that their page shows matches any email, surviving or not, of someone who has. Emails match as they do for suggestions, and a mark of "different" doesn't lift a hold.
@@ -40,7 +41,7 @@
 - An import compares a company's name as a search does, with the companies that are already saved too.
 - A search of contacts doesn't look at their company.
 - A suggestion's score adds 4 for a shared email, 2 for a phone and 1 for a name.
-- Names match whatever their case, accents, punctuation, honorifics, middle initials and word order. An apostrophe, or a ´ or ` typed for one, joins its two sides and other punctuation parts them, so "O'Brien" matches "OBrien" and not "O Brien". An initial is one letter of any script but Chinese, Japanese or Korean. Spaces inside a name count, so "王小明" misses "王 小明". Nicknames and typos don't match.
+- Names match whatever their case, accents, punctuation, honorifics, middle initials and word order. An apostrophe, or a ´ or ` typed for one, joins its two sides and other punctuation parts them, so "O'Brien" matches "OBrien" and not "O Brien". An initial is one letter of any script but Chinese, Japanese or Korean. Initials do count in a name with fewer than two other words, so "J. A. Smith" misses "J. Smith". Spaces inside a name count, so "王小明" misses "王 小明". Nicknames and typos don't match.
 - Emails match whatever their case and "+tag", and at Gmail whatever their dots.
 - Phones match in international form, and their extensions have to match too. A zero after the country code is ignored, even in Italy. The only dialing prefixes that are known are 0 and 00, and in North America 1 and 011, so a number that's typed with Russia's 8 or Australia's 0011 misses its duplicates. A number keeps the country that it was read in when it was entered.
 - An email that isn't an address is refused, and so is a phone with words in it, or with under 5 or over 18 digits.
@@ -61,4 +62,6 @@
 - A new note or opt-out is enough to make a row `updated`.
 - A repeated import can report a row as `ambiguous` that it placed before, if later rows gave its details to someone else. If that row says yes, the repeat is refused.
 - Two people who are marked as different aren't a sure pair, so they don't link their groups, and each of those can still be merged.
+- Two people whose names clash are still a sure pair, so everyone who's linked to either is left alone too.
+- Initials are compared whatever their case and accents, and all of them count, so "John A. Smith" clashes with "John A. B. Smith". "Mr and Mrs Lee" is both a Mr and a Mrs, so it clashes with another of the same.
 - A `POST /duplicates/merge` that conflicts with another write begins again, on the book as it then is. So two at the same moment act as one call and then the next.

@@ -87,7 +87,11 @@ A large import that keeps conflicting with other writes makes them wait for it, 
 
     api /duplicates/merge --json '{"preview": true}'
 
-A *sure pair* is one that `GET /duplicates` suggests with both `name` and `email` among its matches. People who are linked by sure pairs, directly or through others, form a group, which is merged into its lowest id. A group that has two people who are marked as different is left alone. A pair that only becomes sure through these merges waits for the next call.
+A *sure pair* is one that `GET /duplicates` suggests with both `name` and `email` among its matches. People who are linked by sure pairs, directly or through others, form a group, which is merged into its lowest id. A pair that only becomes sure through these merges waits for the next call.
+
+A group is left alone, whole, if two of its people are marked as different, or if any name of one clashes with any name of another. The reply doesn't list it. Two names that match *clash* if one is a Mr and the other a Mrs, Ms or Miss, or if both have initials and those aren't the same. Such people are still suggested, and can be merged by hand.
+
+Names can't settle every pair. Two people who were both entered as "N/A", with one email, are merged for good unless they've been marked as different.
 
 The reply has all the `merges`, in order of `survivor_id`, each with its `duplicate_ids` ascending. They're saved together or not at all. `"preview": true` gives the same reply and saves nothing.
 

@@ -26,6 +26,19 @@ pub fn of_name(name: Str) -> Text? {
   words.map(word => text_search.fold(word)).sorted().join(" ").first_bytes(max_key_bytes)
 }
 
+// What a name says that its key may leave out. `is_ms` also stands for Mrs and Miss.
+pub data Style { is_mr: Bool, is_ms: Bool, initials: List<Text> }
+
+pub fn style_of(name: Str) -> Style {
+  words = words_of(name)
+  folded = words.map(word => text_search.fold(word))
+  Style {
+    is_mr: folded.has("mr"),
+    is_ms: folded.any(word => word is "mrs" | "ms" | "miss"),
+    initials: words.filter(word => is_initial(word)).map(word => text_search.fold(word)),
+  }
+}
+
 // Folding takes a letter's accents away, but it also spells "æ" out as "ae".
 fn is_initial(word: Str) -> Bool { is_one_letter(word) or is_one_letter(text_search.fold(word)) }
 

@@ -16,6 +16,7 @@ test "a hyphen is a space, and ß is ss" {
 test "different names stay different" {
   (a, b) = each(
     ("J. Smith", "K. Smith"),
+    ("J. Smith", "J. A. Smith"),
     ("Al Diaz Jr.", "Al Diaz Sr."),
     ("王 小明", "李 小明"),
     ("Иван Петров", "Иван Попов"),
@@ -81,6 +82,17 @@ test "every capital matches its small letter, even a Coptic or a Cherokee one" {
       expect of_name("{c}an") == of_name("{unicode.lower_char(c)}an")
     }
   }
+}
+
+test "a name's honorific and initials are read however they're typed" {
+  expect style_of(
+    each("Mr John É. B. Smith", "SMITH, john e.b. (MR.)", "Ｍｒ E\u{301}-B John Smith")
+  ) == Style { is_mr: true, is_ms: false, initials: ["e", "b"] }
+  expect style_of(each("Mrs Lee", "MS. LEE", "Lee, miss"))
+    == Style { is_mr: false, is_ms: true, initials: [] }
+  expect style_of(each("Dr Mx Prof Lee", "Mrsic Missy", "Pat O'Brien", "王 小 明"))
+    == Style { is_mr: false, is_ms: false, initials: [] }
+  expect style_of("Mr & Mrs И. Петров") == Style { is_mr: true, is_ms: true, initials: ["и"] }
 }
 
 test "a name with no words has no key" { expect of_name(each("?", "-- --", "Mr.")) is none }

@@ -11,6 +11,7 @@ import server/http
 import server/row_ids { Id }
 import server/verbs { Verbs }
 import ./access { Contacts, Manager, Member }
+import ./clashes
 import ./contacts { Changed }
 import ./differences
 import ./people
@@ -67,7 +68,7 @@ data Report is Json { merges: List<Merge> }
 fn merge_sure(manager: Manager, edit tx: Tx, sent: Mode) -> Report {
   claim never uses access.deals
   claim never uses access.notes
-  claim never uses access.values except [suggestions.shared_keys]
+  claim never uses access.values except [suggestions.shared_keys, people.names_of]
 
   // A preview saves nothing. Otherwise the reply is what was saved, in one go.
   claim if sent.preview { access.contacts_to_merge never called }
@@ -76,12 +77,18 @@ fn merge_sure(manager: Manager, edit tx: Tx, sent: Mode) -> Report {
     any save(_, _, saved) returned _ { saved == result.merges }
   }
 
-  // Either way, the reply is the plan for the keys and marks that it read before saving anything.
+  // Either way, the reply is the plan for the keys and marks that it read before saving anything,
+  // less the groups that clash by the names of all their people.
   claim before suggestions.shared_keys(_, _) { not save called }
+  claim before people.names_of(_, _, _) { not save called }
   claim if succeeds {
     any suggestions.shared_keys(_, _) returned found_keys {
       any differences.read_marks(_, _) returned found_marks {
-        result.merges == sure_groups.plan(sure_groups.people_of(found_keys, found_marks))
+        any people.names_of(_, _, asked) returned found_names {
+          planned = sure_groups.plan(sure_groups.people_of(found_keys, found_marks))
+          asked == planned.flat_map(merge => merge.ids())
+            and result.merges == clashes.keep_clear(planned, found_names)
+        }
       }
     }
   }
@@ -90,7 +97,9 @@ fn merge_sure(manager: Manager, edit tx: Tx, sent: Mode) -> Report {
   tx.execute("set local idle_in_transaction_session_timeout = '15s'")
   keys = suggestions.shared_keys(edit tx, manager.member)
   marks = differences.read_marks(edit tx, manager.member)
-  merges = sure_groups.plan(sure_groups.people_of(keys, marks))
+  linked = sure_groups.plan(sure_groups.people_of(keys, marks))
+  names = people.names_of(edit tx, manager.member, linked.flat_map(merge => merge.ids()))
+  merges = clashes.keep_clear(linked, names)
   if not sent.preview { save(edit tx, manager, merges) }
   Report { merges }
 }

@@ -288,6 +288,30 @@ test "a name that no longer shows still clashes, but not with the same person's 
   })
 }
 
+test "more initials, or the same ones in another order, clash, and so do two couples" {
+  with_server(() => {
+    add_sets([
+      ["John A. Smith", "John A. B. Smith"],
+      ["J. A. Smith", "A. J. Smith"],
+      ["Mr and Mrs Lee", "Mr and Mrs Lee"],
+      ["J. A. Smith", "Smith, J.A."],
+    ])
+
+    expect listed(team.merge_sure(admin())) == "7 [8]"
+  })
+}
+
+test "names only clash if they match, even when they aren't what links their people" {
+  with_server(() => {
+    add_sets([["Pat Lee", "Pat Lee"], ["Jo Day", "Jo Day"]])
+    for at, name in ["Mr A. Al Roe", "Mrs B. Bo Roe", "Mr Roe", "Mrs Roe"] {
+      add_values(at + 1, "\"name\":\"{name}\"")
+    }
+
+    expect listed(team.merge_sure(admin())) == "1 [2]"
+  })
+}
+
 // ## Races and failures
 
 // Such as "1 1 3", for each contact's survivor.

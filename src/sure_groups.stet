@@ -14,6 +14,8 @@ pub data Person { id: Int, names: Set<Int>, emails: Set<Int>, different_from: Se
 
 pub data Merge { survivor_id: Int, duplicate_ids: List<Int> }
 
+pub fn Merge.ids(self) -> List<Int> { [@survivor_id] + @duplicate_ids }
+
 // Returns everyone who might be in a sure pair, in order of id.
 pub fn people_of(keys: [SharedKey], marks: [Mark]) -> List<Person> {
   claim ids_ascend(result)

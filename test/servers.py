@@ -9,6 +9,7 @@ import urllib.request
 
 TOKEN = "a token for this script alone"
 PORTS = [int(os.environ["PORT"]), int(os.environ["PORT"]) + 1]
+servers = []
 
 
 def send(method, path, body=None, port=None, token=TOKEN):
@@ -57,20 +58,27 @@ def sql(statements):
                    input=statements, text=True, check=True)
 
 
+def start():
+    for port in PORTS:
+        settings = {**os.environ, "PORT": str(port), "ADMIN_TOKEN": TOKEN}
+        servers.append(subprocess.Popen([os.environ["PROGRAM"]], env=settings))
+    for port in PORTS:
+        wait_until_up(port)
+
+
+def stop():
+    for server in servers:
+        server.terminate()
+    while servers:
+        servers.pop().wait()
+
+
 def run(*checks):
-    servers = []
     try:
-        for port in PORTS:
-            settings = {**os.environ, "PORT": str(port), "ADMIN_TOKEN": TOKEN}
-            servers.append(subprocess.Popen([os.environ["PROGRAM"]], env=settings))
-        for port in PORTS:
-            wait_until_up(port)
+        start()
         for check in checks:
             started = time.monotonic()
             check()
             print(f"{check.__name__}: {time.monotonic() - started:.1f} s")
     finally:
-        for server in servers:
-            server.terminate()
-        for server in servers:
-            server.wait()
+        stop()

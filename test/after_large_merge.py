@@ -1,0 +1,56 @@
+#!/usr/bin/env python3
+"""Times the built server's lists and pages once a large group has been merged."""
+import os
+import time
+from concurrent.futures import ThreadPoolExecutor
+
+from servers import PORTS, add_contact, call, run, send, sql, start, stop
+
+# slow/after_large_merge.sh sets these.
+GROUP_SIZE = int(os.environ.get("GROUP_SIZE", 5_000))
+BOOK_SIZE = int(os.environ.get("BOOK_SIZE", 10_000))
+PAUSE = int(os.environ.get("PAUSE", 0))
+
+TEST_USER = {"source": "web_form", "name": "Test User", "email": "test@example.com"}
+
+
+def expect_quick(method, path, body=None):
+    """Postgres may plan a statement differently once a connection has sent it five times."""
+    times = []
+    for _ in range(12):
+        started = time.monotonic()
+        status, _ = send(method, path, body, PORTS[0])
+        times.append(time.monotonic() - started)
+        assert status < 300 and times[-1] < 2, (method, path, status, times)
+    print(f"  {method} {path}: {min(times):.2f} to {max(times):.2f} s", flush=True)
+
+
+def expect_all_quick():
+    for path in ["/contacts?opted_out=false", "/contacts", "/contacts/1"]:
+        expect_quick("GET", path)
+    expect_quick("POST", "/contacts", TEST_USER)
+
+
+def test_users():
+    """One person was added over and over, and one in 50 of the others has opted out."""
+    with ThreadPoolExecutor(2) as callers:
+        list(callers.map(lambda _: add_contact(**TEST_USER), range(GROUP_SIZE)))
+    for first in range(GROUP_SIZE, BOOK_SIZE, 5_000):
+        rows = "".join(f"Pat Lee{n},p{n}@x.org,{n % 50 == 0}\n" for n in range(first, first + 5_000))
+        call("POST", "/imports?source=trade_show&collected_at=2026-06-01T00:00:00Z",
+             f"name,email,opted_out\n{rows}".encode())
+    [merge] = call("POST", "/duplicates/merge", {"preview": False})["merges"]
+    assert len(merge["duplicate_ids"]) == GROUP_SIZE - 1
+    expect_all_quick()
+
+    # Postgres does this by itself within about a minute.
+    time.sleep(PAUSE)
+    sql("analyze contact, field_value")
+    expect_all_quick()
+
+    stop()
+    start()
+    expect_all_quick()
+
+
+run(test_users)

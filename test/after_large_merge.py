@@ -4,7 +4,7 @@ import os
 import time
 from concurrent.futures import ThreadPoolExecutor
 
-from servers import PORTS, add_contact, call, run, send, sql, start, stop
+from servers import add_contact, call, expect_quick, run, sql, start, stop
 
 # slow/after_large_merge.sh sets these.
 GROUP_SIZE = int(os.environ.get("GROUP_SIZE", 5_000))
@@ -14,21 +14,10 @@ PAUSE = int(os.environ.get("PAUSE", 0))
 TEST_USER = {"source": "web_form", "name": "Test User", "email": "test@example.com"}
 
 
-def expect_quick(method, path, body=None):
-    """Postgres may plan a statement differently once a connection has sent it five times."""
-    times = []
-    for _ in range(12):
-        started = time.monotonic()
-        status, _ = send(method, path, body, PORTS[0])
-        times.append(time.monotonic() - started)
-        assert status < 300 and times[-1] < 2, (method, path, status, times)
-    print(f"  {method} {path}: {min(times):.2f} to {max(times):.2f} s", flush=True)
-
-
 def expect_all_quick():
     for path in ["/contacts?opted_out=false", "/contacts", "/contacts/1"]:
-        expect_quick("GET", path)
-    expect_quick("POST", "/contacts", TEST_USER)
+        expect_quick("GET", path, tries=12, seconds=2)
+    expect_quick("POST", "/contacts", TEST_USER, tries=12, seconds=2)
 
 
 def test_users():

@@ -36,6 +36,17 @@ def call(method, path, body=None):
     return reply
 
 
+def expect_quick(method, path, body=None, *, tries, seconds):
+    """Postgres may plan a statement differently once a connection has sent it five times."""
+    times = []
+    for _ in range(tries):
+        started = time.monotonic()
+        status, _ = send(method, path, body, PORTS[0])
+        times.append(time.monotonic() - started)
+        assert status < 300 and times[-1] < seconds, (method, path, status, times)
+    print(f"  {method} {path}: {min(times):.2f} to {max(times):.2f} s", flush=True)
+
+
 def wait_until_up(port):
     for _ in range(300):
         try:

@@ -202,5 +202,16 @@ pub Migrations is db.Schema {
       "add_token_ancestors",
       "alter table account add token_ancestors bigint[] not null default array[1]",
     ),
+    // Most people have one contact. After a large merge Postgres would go by the average instead,
+    // and `GET /duplicates` would read all the values again for each person.
+    db.step(
+      "plan_for_one_contact_each",
+      """
+        alter table contact alter survivor_id set (n_distinct = -1);
+        do $$ begin
+          if exists (select 1 from contact where merged_into is not null) then analyze contact; end if;
+        end $$
+        """,
+    ).ignorable(),
   ]
 }

@@ -266,3 +266,14 @@ test "an email that was stored in curly quotes is still shown, listed and merged
     expect admin().get("/contacts/3").text_at("email.text") == "“pat@example.com”"
   })
 }
+
+test "a book that was merged before is planned for with one contact to a person" {
+  old_group: Sql = """
+    insert into contact (merged_into) select nullif(1, n) from generate_series(1, 50) n;
+    analyze contact
+    """
+  with_old_rows([old_group], () => {
+    rows = test_db.rows("select n_distinct::int from pg_stats where attname = 'survivor_id'")
+    expect rows.map(row => row[0] else "") == ["-1"]
+  })
+}

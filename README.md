@@ -109,12 +109,13 @@ A merge only points the duplicates' rows at the survivor. Values, deals, notes, 
 - A phone number that begins with "+" is read the same whatever the team's country is. That it's read correctly is only tested.
 - The check for marks refuses a merge by hand exactly when its group has two people who are marked as different.
 - Each merge of sure duplicates only has people who are linked by sure pairs, and no two of them are marked as different. That every group is found, that nobody is in two merges, that the lowest id survives and that the list is in order are only tested.
+- Of the groups that were found, just those are left out in which two people have names that clash. So no such merge joins those two, even by way of a third. Finding all their names, and reading a name's honorific and initials, are only tested.
 - A row of an import fits everyone who has its name and also its email or phone, or just its email if the row has no name. Anyone else that it fits is nameless and alone has its email. That it does fit such a person, and that its values go to the person it fits, are only tested.
 - If a row says yes to `opted_out` and the file isn't refused, whatever is in its email cell is kept, and the import plans for one person to be opted out and to have that email. No later row undoes that, and a skipped row plans nothing. Finding a row's cells, and which words are a yes, are only tested.
 
 **Proved of the whole server:**
 - Every route but the health check needs a signed-in caller, and the six in bold above need a manager. That a revoked token also stops a request that's still arriving is only tested.
-- No merge touches deals or notes, so it can't change their number. Nor does one touch the values, except to look for shared names and emails.
+- No merge touches deals or notes, so it can't change their number. Nor does one touch the values, except to look for shared names and emails, and for names that clash.
 - A merge by hand is only saved if its whole group passed the check for marks, and it only asks to change the duplicates' rows. That it refuses a contact who's already merged is only tested.
 - `POST /duplicates/merge` replies with the merges that it planned. Unless it's a preview, it asks to save just those, once.
 - A preview, of an import or of the sure duplicates, skips the step that saves.

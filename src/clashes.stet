@@ -1,31 +1,98 @@
 // Names can match and still be two people's, as Mr Lee's and Mrs Lee's are. A merge can't be
 // undone, so a group of sure duplicates with such names is left to a manager.
-import sql { Row }
-import ./match_keys
+import ./match_keys { Style }
 import ./sure_groups { Merge }
 
 // One of a survivor's names, whether or not their page shows it.
-pub data Name is Row { survivor_id: Int, match_key: Text, text: Text }
+pub data Name { survivor_id: Int, match_key: Text, style: Style }
 
 // Returns the merges in which no two people have names that clash.
 pub fn keep_clear(merges: [Merge], names: [Name]) -> List<Merge> {
-  by_owner = names.map(name => Styled(name)).group_by(name => name.owner)
+  // No merge that's kept joins two people whose names clash, however they're linked.
+  claim every merge in result { merges.has(merge) and not joins_a_clash(merge, names) }
+
+  // And no other is left out.
+  claim every merge in merges { result.has(merge) or joins_a_clash(merge, names) }
+
+  by_owner = names.group_by(name => name.survivor_id)
+  prove every id, owned in by_owner {
+    every name in owned { names.has(name) and name.survivor_id == id }
+  }
+
+  prove every name in names {
+    by_owner.get(name.survivor_id) is some(owned) and owned.has(name)
+  }
+
   merges.filter(merge => {
-    own = merge.ids().flat_map(id => by_owner.get(id) else [])
-    not own.group_by(name => copy name.key).any((_, alike) => has_clash(alike))
+    own = names_in(merge, by_owner)
+    prove every name in own { names.has(name) and merge.has(name.survivor_id) }
+    prove every name in names {
+      if merge.has(name.survivor_id) { own.has(name) }
+    }
+
+    is_clear = not has_clash(own)
+    prove is_clear == not joins_a_clash(merge, names)
+    is_clear
   })
 }
 
-data Styled { owner: Int, key: Text, style: match_keys.Style }
+fn names_in(merge: Merge, by_owner: Map<Int, List<Name>>) -> List<Name> {
+  claim every name in result {
+    any id, owned in by_owner { merge.has(id) and owned.has(name) }
+  }
 
-fn Styled.new(name: Name) -> Styled {
-  Styled { owner: name.survivor_id, key: name.match_key, style: match_keys.style_of(name.text) }
+  claim every id, owned in by_owner {
+    every name in owned {
+      if merge.has(id) { result.has(name) }
+    }
+  }
+
+  merge.ids().flat_map(id => by_owner.get(id) else [])
 }
 
-// These names all match. There may be many thousands, so this doesn't compare each pair.
-fn has_clash(names: [Styled]) -> Bool {
-  titled = names.filter(name => name.style.is_mr or name.style.is_ms)
-  initialed = names.filter(name => not name.style.initials.is_empty())
+fn has_clash(names: [Name]) -> Bool {
+  claim result == any one in names {
+    any other in names { clash(one, other) }
+  }
+
+  by_key = names.group_by(name => copy name.match_key)
+  prove every key, alike in by_key {
+    every name in alike { names.has(name) and name.match_key == key }
+  }
+
+  prove every name in names {
+    by_key.get(name.match_key) is some(alike) and alike.has(name)
+  }
+
+  by_key.any((_, alike) => has_clash_among_alike(alike))
+}
+
+spec fn joins_a_clash(merge: Merge, names: [Name]) -> Bool {
+  any one in names {
+    any other in names {
+      merge.has(one.survivor_id) and merge.has(other.survivor_id) and clash(one, other)
+    }
+  }
+}
+
+spec fn clash(one: Name, other: Name) -> Bool {
+  (a, b) = (one.style, other.style)
+  one.survivor_id != other.survivor_id
+    and one.match_key == other.match_key
+    and ((a.is_mr and b.is_ms)
+      or (a.initials.size > 0 and b.initials.size > 0 and a.initials != b.initials))
+}
+
+// There may be many thousands of names, so this doesn't compare each pair.
+fn has_clash_among_alike(alike: [Name]) -> Bool {
+  claim if every one in alike { one.match_key == alike[0].match_key } {
+    result == any one in alike {
+      any other in alike { clash(one, other) }
+    }
+  }
+
+  titled = alike.filter(name => name.style.is_mr or name.style.is_ms)
+  initialed = alike.filter(name => not name.style.initials.is_empty())
   (has_several_owners(titled)
       and titled.any(name => name.style.is_mr)
       and titled.any(name => name.style.is_ms))
@@ -33,4 +100,6 @@ fn has_clash(names: [Styled]) -> Bool {
       and initialed.any(name => name.style.initials != initialed[0].style.initials))
 }
 
-fn has_several_owners(names: [Styled]) -> Bool { names.any(name => name.owner != names[0].owner) }
+fn has_several_owners(names: [Name]) -> Bool {
+  names.any(name => name.survivor_id != names[0].survivor_id)
+}

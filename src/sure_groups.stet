@@ -114,7 +114,7 @@ spec fn are_owned(keys: [SharedKey], places: Set<Int>, id: Int, is_name: Bool) -
   }
 }
 
-spec fn Merge.has(self, id: Int) -> Bool { @survivor_id == id or @duplicate_ids.has(id) }
+pub spec fn Merge.has(self, id: Int) -> Bool { @survivor_id == id or @duplicate_ids.has(id) }
 
 spec fn has_no_mark(people: [Person], merge: Merge) -> Bool {
   every person in people {

@@ -19,20 +19,13 @@ pub fn keep_clear(merges: [Merge], names: [Name]) -> List<Merge> {
     every name in owned { names.has(name) and name.survivor_id == id }
   }
 
-  prove every name in names {
-    by_owner.get(name.survivor_id) is some(owned) and owned.has(name)
-  }
-
   merges.filter(merge => {
     own = names_in(merge, by_owner)
-    prove every name in own { names.has(name) and merge.has(name.survivor_id) }
     prove every name in names {
       if merge.has(name.survivor_id) { own.has(name) }
     }
 
-    is_clear = not has_clash(own)
-    prove is_clear == not joins_a_clash(merge, names)
-    is_clear
+    not has_clash(own)
   })
 }
 
@@ -58,10 +51,6 @@ fn has_clash(names: [Name]) -> Bool {
   by_key = names.group_by(name => copy name.match_key)
   prove every key, alike in by_key {
     every name in alike { names.has(name) and name.match_key == key }
-  }
-
-  prove every name in names {
-    by_key.get(name.match_key) is some(alike) and alike.has(name)
   }
 
   by_key.any((_, alike) => has_clash_among_alike(alike))

@@ -71,6 +71,18 @@ def many_values():
     expect_merges([add_people([([f"alias{n}" for n in range(5_000)], [f"a{n}@x.org" for n in range(5_000)])] * 2)])
 
 
+def clashes():
+    """In each crowd of 5,000, one person has 5,000 sets of initials. In the second, another has one too."""
+    def crowd(email, last_name):
+        initialed = [f"jo {' '.join(letters)} day" for letters in itertools.product("abcdefghijklmnopqr", repeat=3)]
+        return add_people([(initialed[:5_000], [email])] + [(["ms jo day"], [email])] * 4_998 + [([last_name], [email])])
+
+    clear = crowd("jo@x.org", "mrs jo day")
+    crowd("day@x.org", "jo z day")
+    sql("update field_value set match_key = 'day jo' where field = 'name' and text like '%jo %day'")
+    expect_merges([clear])
+
+
 def busy_book():
     """Two managers call at once, while reps write. Besides the sure groups, 100 have a mark inside."""
     def customers(count):
@@ -105,4 +117,4 @@ def crowds():
     assert merge_sure(preview=True) == groups
 
 
-run(test_users, long_chain, many_values, busy_book, crowds)
+run(test_users, long_chain, many_values, clashes, busy_book, crowds)

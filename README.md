@@ -10,7 +10,7 @@ Postgres 14 or later has to be installed.
     stet run        # serves http://127.0.0.1:8080, on a development database
     stet release    # builds it into out/, to run on the Postgres that DATABASE_URL names
 
-`ADMIN_TOKEN` signs in the first manager, and to end that token, restart with another. `HOST` and `PORT` say where to listen. `PHONE_COUNTRY_CODE` is the country of phone numbers that don't give one, and is 1 unless it's set. Several copies can share a database. At each start, the server brings the keys that it matches names by up to date.
+`ADMIN_TOKEN` signs in the first manager, and to end that token, restart with another. That doesn't end the tokens that the old one handed out, so if it leaked, revoke or replace each of those too. `HOST` and `PORT` say where to listen. `PHONE_COUNTRY_CODE` is the country of phone numbers that don't give one, and is 1 unless it's set. Several copies can share a database. At each start, the server brings the keys that it matches names by up to date.
 
 In another shell, with the same `ADMIN_TOKEN`:
 
@@ -59,6 +59,8 @@ Each needs a bearer token, apart from `GET /healthz`. Those in bold are for mana
 
 A token *descends* from the token that asked for it, and from all that one descends from. Revoking an account's token also ends, at once, every token that descends from any that the account has had, even the caller's own. Replacing a token ends only that one. `ADMIN_TOKEN` is never ended this way. Tokens that were made before the server recorded who asked count as descending from `ADMIN_TOKEN` alone, so replace any of those that a former manager may have seen.
 
+An opt-out doesn't cover the xn-- or full-width spelling of an address. With pat@münchen.de opted out, someone who was added as pat@xn--mnchen-3ya.de stays on the mailing list.
+
 A list returns up to 100 `items`, or `limit`. If there are more, pass its `next` as `after`, with the same filters. A write that's sent again with the same `Idempotency-Key` header is only done once, apart from a request for a token. NOTES.md has the finer rules.
 
 ## Imports
@@ -81,7 +83,7 @@ A value isn't new if the person has it with the same text, source, trust and dat
 
 The reply has the `counts` of each outcome, and `rows`, each with its `row`, `outcome`, `contact_ids` and `dropped`. `preview=true` saves nothing, and leaves those who'd be new out of `contact_ids`. A refusal names the row or column, and saves nothing. Sending a file again changes nothing more.
 
-A large import that keeps conflicting with other writes makes them wait for it, for up to 10 s.
+A large import that keeps conflicting with other writes makes them wait for it, for up to 10 s. Large imports at the same moment can get 503. Those save nothing, so send them again, one at a time.
 
 ## Sure duplicates
 
@@ -93,7 +95,7 @@ A group is left alone, whole, if two of its people are marked as different, or i
 
 Names can't settle every pair. Two people who were both entered as "N/A", with one email, are merged for good unless they've been marked as different.
 
-The reply has all the `merges`, in order of `survivor_id`, each with its `duplicate_ids` ascending. They're saved together or not at all. `"preview": true` gives the same reply and saves nothing.
+The reply has all the `merges`, in order of `survivor_id`, each with its `duplicate_ids` ascending. They're saved together or not at all. `"preview": true` gives the same reply and saves nothing. A preview doesn't bind the real call, which goes by the book as it is by then, and so may merge people whom the preview didn't show.
 
 Like an import, a call that keeps conflicting with other writes makes them wait, for up to 10 s. One that needs longer than that, as with more than about 15,000 duplicates, can give 503 and save nothing while others are writing, so make it when the book is quiet.
 
@@ -136,13 +138,15 @@ A merge only points the duplicates' rows at the survivor. Values, deals, notes, 
 **Only tested:**
 - That the statements find the right rows: all of a person's contacts, values, deals, notes and marks, everyone who may be mailed, who holds an address, and the suggestions. That includes which rows are the duplicates'. src/model.tests compares the pages and those lists with a plain model, on generated and long histories.
 - That names, emails and phones match as NOTES.md says, on examples and on drawn spellings, and that old keys are mended.
+- That an email with punctuation or a symbol from outside ASCII is refused, on every such character.
 - That a rep can't remove an opted-out person's email.
-- That searches ignore case and accents, on drawn spellings and on every accented Latin, Greek and Cyrillic letter below U+2000.
+- That searches ignore case and accents, on drawn spellings, on every letter that has a capital, and on every accented Latin, Greek and Cyrillic letter below U+2000.
 - That tokens sign in the right people and end when they or an ancestor are revoked, that no reply tells an outsider of a contact, that a misspelled parameter is refused, and that no run of generated requests gets a 500.
 - That a merge is whole under crashes, lost replies and races. test/two_servers.py races two real copies, and merges 10,900 contacts at once.
-- That the sure duplicates are the ones that the suggestions show, and that saving a list of merges does just those. The model covers calls and previews. They're also tested under crashes, lost replies and races with marks and other merges. test/large_merges.py races two real copies, and slow/large_merges.sh does so in a book of 200,000.
+- That the sure duplicates are the ones that the suggestions show, and that saving a list of merges does just those. The model covers calls, previews and names that clash. They're also tested under crashes, lost replies and races with marks and other merges. test/large_merges.py races two real copies, and slow/large_merges.sh does so in a book of 200,000.
 - That an import reads its file, and gives the outcomes and values, as described above, and that it merges nobody and opts nobody back in. The model covers imports, previews and repeats.
 - That an import is whole under crashes and lost replies, and that a repeat changes nothing more, even at the same moment. test/large_imports.py races two real copies with the largest files, and slow/large_imports.sh does so in a book of 200,000.
+- That lists, pages and adding a contact stay quick after a large merge, before and after Postgres has noticed it. test/after_large_merge.py and test/merged_books.py time them with up to 20,000 contacts merged into one. Their namesakes in slow/ do so in a book of 200,000, and with up to 50,000 merged.
 - That the shared lists work when one person has 400,000 values or 30,000 people in a row are held, and that slow lists of suggestions don't hold up an opt-out.
 
-**Measured by hand,** with 200,000 contacts: a start or a merge of 9,000 takes about 2 s, and a search 0.2 s. A page or a merge of two takes under 10 ms, but took 50 to 70 ms once two people had 200,000 deals each. `GET /duplicates` takes 5 to 8 s if it has to look through the whole book, and gives 504 at 30 s. Only four of those run at once on a copy. A person with 400,000 values makes their page of the list take about 1 s, and with 8 million their own page takes 11 s. One person's page takes 4 s with a million deals that have the longest titles. A search of 300 characters takes 3 s. The mailing list took 15 to 20 s to pass over 100,000 people in a row who were held by one address. An import of 5,000 rows takes 2 to 4 s, or 5 s while others write, and a repeat 1 s. Previewing the sure duplicates takes 1.5 s, and merging 5,000 pairs of them 4 s. 5,000 groups of three took 12 s while others wrote, and 100,000 pairs about a minute.
+**Measured by hand,** with 200,000 contacts: a start or a merge of 9,000 takes about 2 s, and a search 0.2 s. A page or a merge of two takes under 10 ms, but took 50 to 70 ms once two people had 200,000 deals each. `GET /duplicates` takes 5 to 8 s if it has to look through the whole book, and gives 504 at 30 s. Only four of those run at once on a copy. A person with 400,000 values makes their page of the list take about 1 s, and with 8 million their own page takes 11 s. One person's page takes 4 s with a million deals that have the longest titles. A search of 300 characters takes 3 s. The mailing list took 15 to 20 s to pass over 100,000 people in a row who were held by one address. An import of 5,000 rows takes 2 to 4 s, or 5 s while others write, and a repeat 1 s. Previewing the sure duplicates takes 1.5 s, and merging 5,000 pairs of them 4 s. 5,000 groups of three took 12 s while others wrote, and 100,000 pairs about a minute. Once 20,000 contacts are merged into one, that person's page, or a list that has them, takes about 0.3 s.

@@ -1,5 +1,7 @@
 # Reviews
 
+Bugs 1 to 4 have since been fixed, and for bug 5 the notes were corrected. The owner has settled the questions, as README.md and NOTES.md now say.
+
 ## 2027-01-07, at 870064a
 
 Tried on the built server: 150 drawn histories of values, marks, deals, notes and both kinds of merge, against a model written for this review; a mark and an opt-out racing two calls of `POST /duplicates/merge` on two copies; killing the server during that call; reps, strangers and repeated idempotency keys; names in a dozen scripts, odd emails, dates and queries; broken and repeated CSV; and books of 200,000 with up to 40,000 duplicates. No merge was wrong by the rules or half saved. There were two bugs.

@@ -9,6 +9,7 @@ from servers import add_contact, call, expect_quick, run, sql, start, stop
 # slow/after_large_merge.sh sets these.
 GROUP_SIZE = int(os.environ.get("GROUP_SIZE", 5_000))
 BOOK_SIZE = int(os.environ.get("BOOK_SIZE", 10_000))
+POSTED = int(os.environ.get("POSTED", 100))  # The rest of the group is copied by SQL, which is quicker.
 PAUSE = int(os.environ.get("PAUSE", 0))
 
 TEST_USER = {"source": "web_form", "name": "Test User", "email": "test@example.com"}
@@ -23,7 +24,13 @@ def expect_all_quick():
 def test_users():
     """One person was added over and over, and one in 50 of the others has opted out."""
     with ThreadPoolExecutor(2) as callers:
-        list(callers.map(lambda _: add_contact(**TEST_USER), range(GROUP_SIZE)))
+        list(callers.map(lambda _: add_contact(**TEST_USER), range(POSTED)))
+    sql(f"""
+        with copies as (insert into contact select from generate_series({POSTED + 1}, {GROUP_SIZE}) returning id)
+        insert into field_value (contact_id, field, text, match_key, source, trust, collected_at, added_by)
+          select copies.id, field, text, match_key, source, trust, collected_at, added_by
+          from copies, field_value where contact_id = (select min(id) from contact) order by 1
+        """)
     for first in range(GROUP_SIZE, BOOK_SIZE, 5_000):
         rows = "".join(f"Pat Lee{n},p{n}@x.org,{n % 50 == 0}\n" for n in range(first, first + 5_000))
         call("POST", "/imports?source=trade_show&collected_at=2026-06-01T00:00:00Z",

@@ -213,5 +213,12 @@ pub Migrations is db.Schema {
         end $$
         """,
     ).ignorable(),
+    // Finds a person's opt-out without going through all of their contacts.
+    db.step(
+      "index_opt_outs",
+      "create index concurrently if not exists contact_by_person on contact (survivor_id, opted_out)",
+    ),
+    db.step("drop_index_by_survivor", "drop index concurrently if exists contact_by_survivor")
+      .ignorable(),
   ]
 }

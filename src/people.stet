@@ -120,23 +120,18 @@ fn read_values(edit tx: Tx, member: Member, ids: [Int]) -> List<PersonsValue> {
 
 data Holder is sql.Row { address: Text, survivor_id: Int }
 
-// Every email of someone who has opted out counts, even one that their page doesn't show.
-//
-// Looking for a person's opt-out may go through all of their contacts, and thousands of those may
-// have the address. So this groups by person first, and looks once whichever plan Postgres picks.
+// Every email of someone who has opted out counts, even one that their page doesn't show. Thousands
+// of one person's contacts may have an address, and their opt-out is only looked for once.
 fn holders_of(edit tx: Tx, member: Member, addresses: [Text]) -> Holders {
   contacts = access.contacts(member)
   holders = tx.all<Holder>("""
-    select address, min(survivor_id) as survivor_id
+    select match_key as address, min(survivor_id) as survivor_id
     from (
-      select survivor_id, array_agg(distinct match_key) as addresses
-      from (
-        select distinct match_key, contact_id from {access.values(member)}
-        where field = 'email' and match_key = any({addresses})) email
-      join {contacts} on contact.id = contact_id
-      group by survivor_id) owner, unnest(addresses) address
+      select distinct match_key, survivor_id
+      from {access.values(member)} join {contacts} on contact.id = contact_id
+      where field = 'email' and match_key = any({addresses})) owner
     where exists (select 1 from {contacts} c where c.survivor_id = owner.survivor_id and c.opted_out)
-    group by address
+    group by match_key
     """)
   Map.of(holders, holder => (copy holder.address, holder.survivor_id))
 }

@@ -1,6 +1,6 @@
 #!/usr/bin/env python3
 """Runs the built server on books that are large in one way."""
-from servers import call, run, sql
+from servers import call, expect_quick, run, sql
 
 
 def many_held():
@@ -25,4 +25,21 @@ def many_held():
     assert call("GET", f"/contacts/{last - 1}")["mail_held_by"] == last
 
 
-run(many_held)
+def held_by_a_large_merge():
+    """Each of a long run of people has another of the addresses of one merged person, who has opted out."""
+    first, size = 100_000, 20_000
+    sql(f"""
+        insert into contact (id, opted_out)
+          select n, n = {first + size - 1} from generate_series({first}, {first + 2 * size - 1}) n;
+        insert into field_value (contact_id, field, text, match_key, source, trust, collected_at, added_by)
+          select id, 'email', id % {size} || '@fair.com', id % {size} || '@fair.com', 'other', 'imported', now(), 1
+          from contact where id >= {first};
+        analyze contact, field_value;
+        """)
+    for start in range(first + 1, first + size, 9_000):
+        ids = range(start, min(start + 9_000, first + size))
+        call("POST", f"/contacts/{first}/merge", {"duplicate_ids": list(ids)})
+    expect_quick("GET", "/contacts?opted_out=false&search=fair", tries=2, seconds=8)
+
+
+run(many_held, held_by_a_large_merge)

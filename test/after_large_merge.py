@@ -15,8 +15,8 @@ PAUSE = int(os.environ.get("PAUSE", 0))
 TEST_USER = {"source": "web_form", "name": "Test User", "email": "test@example.com"}
 
 
-def expect_all_quick():
-    for path in ["/contacts?opted_out=false", "/contacts", "/contacts/1"]:
+def expect_all_quick(survivor):
+    for path in ["/contacts?opted_out=false", "/contacts", f"/contacts/{survivor}"]:
         expect_quick("GET", path, tries=12, seconds=2)
     expect_quick("POST", "/contacts", TEST_USER, tries=12, seconds=2)
 
@@ -37,16 +37,16 @@ def test_users():
              f"name,email,opted_out\n{rows}".encode())
     [merge] = call("POST", "/duplicates/merge", {"preview": False})["merges"]
     assert len(merge["duplicate_ids"]) == GROUP_SIZE - 1
-    expect_all_quick()
+    expect_all_quick(merge["survivor_id"])
 
     # Postgres does this by itself within about a minute.
     time.sleep(PAUSE)
     sql("analyze contact, field_value")
-    expect_all_quick()
+    expect_all_quick(merge["survivor_id"])
 
     stop()
     start()
-    expect_all_quick()
+    expect_all_quick(merge["survivor_id"])
 
 
 run(test_users)

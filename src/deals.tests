@@ -59,3 +59,17 @@ test "a rep changes a deal's terms, and finds it by them" {
     expect team.add_deal(ann, 9, "Pilot").status() == 404
   })
 }
+
+test "a deal's amount has up to 15 digits, and is shown exactly" {
+  with_server(() => {
+    _ = add_contact(admin(), `"name":"Pat"`)
+    for (cents, status) in [(0, 201), (999_999_999_999_999, 201), (1_000_000_000_000_000, 400)] {
+      terms = json.object().text("title", "Pilot").int("amount_cents", cents).finish()
+      expect admin().post("/contacts/1/deals", terms).status() == status
+    }
+
+    page = admin().get("/contacts/1")
+    expect page.int_at("deals.size") == 2 and page.json_at("deals.0.amount_cents") == "0"
+    expect page.json_at("deals.1.amount_cents") == "999999999999999"
+  })
+}

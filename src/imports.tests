@@ -94,6 +94,14 @@ test "a row that fits two people is skipped until they're merged" {
   })
 }
 
+test "a row's number with no country code is read as one in the team's country" {
+  team.with_settings(["PHONE_COUNTRY_CODE=44"], () => {
+    _ = team.add_contact(admin(), `"name":"Ann Wu","phone":"+44 20 7946 0958"`)
+    reply = import_rows(admin(), "name,phone / Ann Wu,020 7946 0958")
+    expect outcomes(reply) == "2 updated [1]" and reply.json_at("rows.0.dropped") == "[]"
+  })
+}
+
 test "a spreadsheet's file finds its companies, and loses only its bad cells" {
   with_server(() => {
     rep = hire("rep")

@@ -143,6 +143,19 @@ test "a merge can start a hold, which names the lowest survivor who has opted ou
   })
 }
 
+test "merging the sure duplicates can start a hold on someone outside their group" {
+  with_server(() => {
+    _ = add_contact(admin(), `"name":"Pat Lee","email":"pat@example.com","opted_out":true`)
+    _ = add_contact(admin(), `"name":"Pat Lee","email":"pat@example.com"`)
+    _ = admin().post("/contacts/2/values", `{"source":"phone_call","email":"pat@home.org"}`)
+    _ = add_contact(admin(), `"name":"Al Roe","email":"pat@home.org"`)
+    expect listed("opted_out=false") == [2, 3]
+
+    expect team.merge_sure(admin()).json_at("merges") == `[{"survivor_id":1,"duplicate_ids":[2]}]`
+    expect listed("opted_out=false").is_empty() and holder(3) == "1"
+  })
+}
+
 test "a page of the mailing list is full, and the last has no `next`, wherever the held are" {
   with_server(() => {
     _ = add_contact(admin(), `"email":"pat@example.com","opted_out":true`)

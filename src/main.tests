@@ -3,13 +3,35 @@ import json
 import keys
 import server/access_test { Customer }
 import server/request_search
-import server/scenarios { TestClient, anonymous, kill, start }
+import server/scenarios { TestClient, anonymous, checkpoint, kill, start }
 import server/test_db
 import server/two_worlds
 import ./team { add_contact, admin, hire, merge, with_server }
 
 with scenarios
 with Keys, keys.KeyChecks = team.server_keys()
+
+// ## Settings
+
+test "a restart with another ADMIN_TOKEN ends the old one, and not those that it handed out" {
+  with_server(() => {
+    meg = hire("meg", "manager")
+    Keys.put("ADMIN_TOKEN", "the admin's next token")
+    start([])
+    callers = [admin(), team.with_token("new admin", "the admin's next token"), meg]
+    expect callers.map(caller => caller.get("/accounts").status()) == [401, 200, 200]
+  })
+}
+
+test "a bad setting stops the server from starting, and its message names the setting" {
+  (token_size, country, named) = each((15, 999, "ADMIN_TOKEN"), (16, 1000, "PHONE_COUNTRY_CODE"))
+  test_db.run(main, database.Migrations.steps, autostart: false, scene: () => {
+    Keys.put("ADMIN_TOKEN", "t".repeat(token_size))
+    since = checkpoint()
+    start(["PHONE_COUNTRY_CODE={country}"])
+    expect since.exit_codes() == [2] and since.was_logged(named)
+  })
+}
 
 // ## Failures
 

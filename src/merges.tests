@@ -127,6 +127,15 @@ test "sure duplicates are previewed, merged, and then gone" {
   })
 }
 
+test "a preview doesn't bind the real call" {
+  with_server(() => {
+    add_all([pat, pat])
+    expect listed(team.merge_sure(admin(), is_preview: true)) == "1 [2]"
+    add_all([pat])
+    expect listed(team.merge_sure(admin())) == "1 [2, 3]"
+  })
+}
+
 test "a pair isn't sure without both a name and an email" {
   with_server(() => {
     add_all([
@@ -285,6 +294,18 @@ test "a name that no longer shows still clashes, but not with the same person's 
     expect page.text_at("name.text") == "Pat Lee"
     add_values(3, `"name":"Mrs Jo Day"`)
     expect listed(team.merge_sure(admin())) == "3 [4]"
+  })
+}
+
+test "a merged contact's name clashes until it's removed" {
+  with_server(() => {
+    add_sets([["Mr Pat Lee", "Pat Lee", "Mrs Pat Lee"]])
+    mr = admin().get("/contacts/1").int_at("name.id")
+    expect team.merge(admin(), 2, [1]).status() == 200
+    expect listed(team.merge_sure(admin())) == ""
+
+    expect admin().delete("/contacts/2/values/{mr}").status() == 204
+    expect listed(team.merge_sure(admin())) == "2 [3]"
   })
 }
 

@@ -24,6 +24,16 @@ fn expect_found(search: Str, ids: [Int]) {
   }
 }
 
+test "a search of contacts looks at a title and not a company, and an accent alone finds anyone" {
+  with_server(() => {
+    _ = admin().post("/companies", `{"name":"Globex"}`)
+    _ = team.add_contact(admin(), `"name":"Pat Lee","title":"Buyer","company_id":1`)
+    for (search, count) in [("buyer", 1), ("globex", 0), ("\u{301}", 1)] {
+      expect admin().get("/contacts?search={search.percent_encode()}").int_at("items.size") == count
+    }
+  })
+}
+
 // Each row has ways to write one character. The last few mean something in a pattern.
 const spellings: List<List<Text>> = [
   ["e", "E", "é", "É", "e\u{301}", "ệ", "e\u{323}\u{302}", "Ê\u{323}"],

@@ -10,6 +10,7 @@ limits src/main.stet
   only src/contacts, src/import_tables, src/mailing may use src/access.contacts_to_write
   only src/mailing may use src/access.contacts_to_opt_in
   only src/merges may use src/access.contacts_to_merge
+  only src/merges, src/sure_duplicates may use src/merges.save
   only src/deals may use src/access.deals
   only src/import_tables, src/notes may use src/access.notes
   only src/rekeying may use src/access.names_to_rekey

@@ -1,7 +1,7 @@
 // Names can match and still be two people's, as Mr Lee's and Mrs Lee's are. A merge can't be
 // undone, so a group of sure duplicates with such names is left to a manager.
 import ./match_keys { Style }
-import ./sure_groups { Merge }
+import ./merges { Merge }
 
 // One of a survivor's names, whether or not their page shows it.
 pub data Name { survivor_id: Int, match_key: Text, style: Style }
@@ -72,7 +72,11 @@ spec fn clash(one: Name, other: Name) -> Bool {
       or (a.initials.size > 0 and b.initials.size > 0 and a.initials != b.initials))
 }
 
-// There may be many thousands of names, so this doesn't compare each pair.
+// There may be many thousands of names, so this doesn't compare each pair. It's enough that the
+// names disagree somewhere and have several owners, because then some two differ in both ways:
+// - If every Mr had the same owner as every Ms, all of the titled names would have one owner.
+// - Take two initialed names with different owners. If their initials are the same, a third name
+//   has other initials, and it can't have the same owner as both of them.
 fn has_clash_among_alike(alike: [Name]) -> Bool {
   claim if every one in alike { one.match_key == alike[0].match_key } {
     result == any one in alike {

@@ -42,12 +42,6 @@ pub fn all_marks(member: Member) -> sql.Rows<StoredMark> {
     """
 }
 
-pub fn read_marks(edit tx: Tx, member: Member) -> List<Mark> {
-  tx.all<Mark>(
-    "select first_id, second_id, first_survivor, second_survivor from {all_marks(member)} m"
-  )
-}
-
 data Other is Json, Row { contact_id: Int, marked_by: Int, marked_at: Moment }
 
 // Several marks may lead to one person by now. This shows the earliest.

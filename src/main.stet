@@ -26,9 +26,10 @@ import ./notes
 import ./query_names
 import ./rekeying
 import ./suggestions
+import ./sure_duplicates
 
 // Only these five handlers and an import write to a contact's row, whatever routes are added.
-claim never uses access.contacts_to_merge except [merges.merge, merges.merge_sure]
+claim never uses access.contacts_to_merge except [merges.merge, sure_duplicates.merge_sure]
 claim never uses access.contacts_to_opt_in except [mailing.opt_back_in]
 
 claim never uses access.contacts_to_write except [
@@ -65,6 +66,7 @@ fn add_routes(edit router: http.Router<access.Bearer>) {
   contacts.add_routes(edit router)
   imports.add_routes(edit router)
   merges.add_routes(edit router)
+  sure_duplicates.add_routes(edit router)
   mailing.add_routes(edit router)
   differences.add_routes(edit router)
   deals.add_routes(edit router)

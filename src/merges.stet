@@ -1,4 +1,5 @@
-// A manager merges a group of contacts into one of them, or every group of sure duplicates at once.
+// A manager merges a group of contacts into one of them. src/sure_duplicates saves its merges in
+// the same way.
 //
 // A merge only points the duplicates at the survivor. Whatever was added to a contact stays on its
 // row, and a person's page draws on all of their rows. So there's nothing for a merge to lose, even
@@ -11,22 +12,19 @@ import server/http
 import server/row_ids { Id }
 import server/verbs { Verbs }
 import ./access { Contacts, Manager, Member }
-import ./clashes
 import ./contacts { Changed }
 import ./differences
 import ./people
-import ./suggestions
-import ./sure_groups { Merge }
+
+pub data Merge { survivor_id: Int, duplicate_ids: List<Int> }
+
+pub fn Merge.ids(self) -> List<Int> { [@survivor_id] + @duplicate_ids }
+
+pub spec fn Merge.has(self, id: Int) -> Bool { @survivor_id == id or @duplicate_ids.has(id) }
 
 pub fn add_routes(edit router: http.Router<access.Bearer>) {
   router.with(people.reads_cards, group => {
     group.change_then("POST /contacts/:id/merge", merge, contacts.page_for_manager)
-  })
-
-  // There's no way to merge just some of the sure duplicates, so the call has time for a great
-  // many.
-  router.with(http.Options { time_limit: 5m, cpu: 10s, memory: 1 << 30 }, group => {
-    group.change("POST /duplicates/merge", merge_sure)
   })
 }
 
@@ -62,51 +60,14 @@ fn merge(manager: Manager, edit tx: Tx, id: Id<Contacts>, sent: Duplicates) -> C
   contacts.changed(id)
 }
 
-data Mode is Json { preview: Bool }
-data Report is Json { merges: List<Merge> }
-
-fn merge_sure(manager: Manager, edit tx: Tx, sent: Mode) -> Report {
-  claim never uses access.deals
-  claim never uses access.notes
-  claim never uses access.values except [suggestions.shared_keys, people.names_of]
-
-  // A preview saves nothing. Otherwise the reply is what was saved, in one go.
-  claim if sent.preview { access.contacts_to_merge never called }
-  claim save.calls.size <= 1
-  claim if succeeds and not sent.preview {
-    any save(_, _, saved) returned _ { saved == result.merges }
-  }
-
-  // Either way, the reply is the plan for the keys and marks that it read before saving anything,
-  // less the groups that clash by the names of all their people.
-  claim before suggestions.shared_keys(_, _) { not save called }
-  claim before people.names_of(_, _, _) { not save called }
-  claim if succeeds {
-    any suggestions.shared_keys(_, _) returned found_keys {
-      any differences.read_marks(_, _) returned found_marks {
-        any people.names_of(_, _, asked) returned found_names {
-          planned = sure_groups.plan(sure_groups.people_of(found_keys, found_marks))
-          asked == planned.flat_map(merge => merge.ids())
-            and result.merges == clashes.keep_clear(planned, found_names)
-        }
-      }
-    }
-  }
-
-  // The usual 3 s between statements may not be enough to group a whole book.
-  tx.execute("set local idle_in_transaction_session_timeout = '15s'")
-  keys = suggestions.shared_keys(edit tx, manager.member)
-  marks = differences.read_marks(edit tx, manager.member)
-  linked = sure_groups.plan(sure_groups.people_of(keys, marks))
-  names = people.names_of(edit tx, manager.member, linked.flat_map(merge => merge.ids()))
-  merges = clashes.keep_clear(linked, names)
-  if not sent.preview { save(edit tx, manager, merges) }
-  Report { merges }
-}
-
-// Postgres prepares the table's rules again for each statement, so this sends only one.
-fn save(edit tx: Tx, manager: Manager, merges: [Merge]) {
+// The caller has to have checked the merges. Postgres prepares the table's rules again for each
+// statement, so this sends only one, however many merges there are.
+pub fn save(edit tx: Tx, manager: Manager, merges: [Merge]) {
   duplicates = merges.flat_map(one => copy one.duplicate_ids)
+
+  // So each row has to look up its own new survivor. Postgres finds a key in a jsonb object by
+  // binary search, where it would go through an array for every row. The ids are text because a Map
+  // with any other keys isn't written as an object.
   var survivors = Map<Text, Int>()
   for one in merges {
     for id in one.duplicate_ids { survivors["{id}"] = one.survivor_id }

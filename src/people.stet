@@ -7,8 +7,6 @@ import server/http
 import server/row_ids { Id }
 import ./access { Contacts, Member }
 import ./cards { Card, Holders, PersonsRecord, PersonsValue }
-import ./clashes { Name }
-import ./match_keys
 import ./rivals { Rivals }
 
 // Returns the survivor, so that a merged contact's id goes on working. Fails with 404 if there's no
@@ -34,22 +32,6 @@ fn all_values(member: Member) -> sql.Rows<PersonsValue> {
 
 pub fn values_of(member: Member, persons: [Int]) -> sql.Rows<PersonsValue> {
   all_values(member).where("survivor_id = any({persons})")
-}
-
-data PersonsName is sql.Row { survivor_id: Int, match_key: Text, text: Text }
-
-// Leaves out a name with no key, which matches no other.
-pub fn names_of(edit tx: Tx, member: Member, persons: [Int]) -> List<Name> {
-  rows = tx.all<PersonsName>("""
-    select distinct survivor_id, match_key, coalesce(text, '') as text
-    from {access.values(member)} join {access.contacts(member)} on contact.id = contact_id
-    where field = 'name' and match_key is not null and survivor_id = any({persons})
-    """)
-  rows.map(row => Name {
-    survivor_id: row.survivor_id,
-    match_key: row.match_key,
-    style: match_keys.style_of(row.text),
-  })
 }
 
 // For the routes that call `cards_of`. The usual limits only cover about two million values, or

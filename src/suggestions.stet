@@ -12,7 +12,6 @@ import ./access { Contacts, Member }
 import ./differences
 import ./inputs { Paging }
 import ./people
-import ./sure_groups { SharedKey }
 import ./values { Field }
 
 pub fn add_routes(edit router: http.Router<access.Bearer>) {
@@ -55,16 +54,6 @@ fn pairs(member: Member, compared: [Compared]) -> sql.Rows<Pair> {
       group by other_id) matched
     where person.merged_into is null
     """
-}
-
-// Returns each name and email that several people have. It goes by the same keys as `pairs`.
-pub fn shared_keys(edit tx: Tx, member: Member) -> List<SharedKey> {
-  tx.all<SharedKey>("""
-    select field = 'name' as is_name, array_agg(survivor_id) as owners
-    from {access.values(member)} join {access.contacts(member)} on contact.id = contact_id
-    where field in ('name', 'email') and match_key is not null
-    group by field, match_key having min(survivor_id) < max(survivor_id)
-    """)
 }
 
 // `?field=email&field=phone` compares only those. A filter on the score would be far slower, since

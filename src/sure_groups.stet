@@ -1,9 +1,12 @@
-// Decides which people are surely one, and whom each group is merged into.
+// Groups the people whom sure pairs link, and picks each group's survivor. A sure pair shares a
+// name and an email, and isn't marked as different. These merges are only proposed, since
+// src/clashes may still leave any of them out.
 //
 // Thousands of people may share a name or an email, and one person may have thousands of each. So
 // this never lists every pair of people, nor every pairing of a person's names and emails.
 import sql { Row }
 import ./marks { Mark }
+import ./merges { Merge }
 
 // A name or else an email, with the survivors who have it. One may be listed more than once.
 pub data SharedKey is Row { is_name: Bool, owners: List<Int> }
@@ -11,10 +14,6 @@ pub data SharedKey is Row { is_name: Bool, owners: List<Int> }
 // A name or an email is known by its place in the list of keys. A mark only has to be listed by one
 // of its two people.
 pub data Person { id: Int, names: Set<Int>, emails: Set<Int>, different_from: Set<Int> }
-
-pub data Merge { survivor_id: Int, duplicate_ids: List<Int> }
-
-pub fn Merge.ids(self) -> List<Int> { [@survivor_id] + @duplicate_ids }
 
 // Returns everyone who might be in a sure pair, in order of id.
 pub fn people_of(keys: [SharedKey], marks: [Mark]) -> List<Person> {
@@ -113,8 +112,6 @@ spec fn are_owned(keys: [SharedKey], places: Set<Int>, id: Int, is_name: Bool) -
     keys.get(at) is some(key) and key.is_name == is_name and key.owners.has(id)
   }
 }
-
-pub spec fn Merge.has(self, id: Int) -> Bool { @survivor_id == id or @duplicate_ids.has(id) }
 
 spec fn has_no_mark(people: [Person], merge: Merge) -> Bool {
   every person in people {

@@ -38,8 +38,33 @@ pub data Entry is Row {
   match_key: Text? = none,
 }
 
-pub fn typed(field: Field, text: Str, take match_key: Text?) -> Entry {
-  Entry { field, text: unicode.trim(text), match_key }
+// The fields whose values are typed in. `problem` is what a rep is told if one is refused.
+pub table Typed | field: Field | problem: Literal {
+  name          | :name        | "isn't a name"
+  email         | :email       | "isn't an email address"
+  phone         | :phone       | "isn't a phone number"
+  title         | :title       | "isn't a title"
+}
+
+// With `Line`, this says what a value may hold, whether it's a rep's or an import's. Returns none
+// if the field can't hold the text.
+pub fn Entry.of(typed: Typed, text: Line, home: Home) -> Entry? {
+  claim if result is some(entry) {
+    entry.field == typed.field and entry.text == unicode.trim(text)
+  }
+
+  match_key: Text? = match typed {
+    :name => match_keys.of_name(text)
+    :email => try match_keys.of_email(text)
+    :phone => try match_keys.of_phone(text, home.country)
+    :title => none
+  }
+
+  Entry { field: typed.field, text: unicode.trim(text), match_key }
+}
+
+fn entry_or_refusal(typed: Typed, text: Line, home: Home) -> Entry {
+  error.check_field(typed.name, Entry.of(typed, text, home), typed.problem)
 }
 
 fn Details.entries(self, home: Home) -> List<Entry> {
@@ -55,18 +80,10 @@ fn Details.entries(self, home: Home) -> List<Entry> {
   }
 
   var entries = List<Entry>()
-  if @name is some(name) { entries.push(typed(:name, name, match_keys.of_name(name))) }
-  if @email is some(email) {
-    key = error.check_field("email", match_keys.of_email(email), "isn't an email address")
-    entries.push(typed(:email, email, key))
-  }
-
-  if @phone is some(phone) {
-    number = match_keys.of_phone(phone, home.country)
-    entries.push(typed(:phone, phone, error.check_field("phone", number, "isn't a phone number")))
-  }
-
-  if @title is some(title) { entries.push(typed(:title, title, none)) }
+  if @name is some(name) { entries.push(entry_or_refusal(:name, name, home)) }
+  if @email is some(email) { entries.push(entry_or_refusal(:email, email, home)) }
+  if @phone is some(phone) { entries.push(entry_or_refusal(:phone, phone, home)) }
+  if @title is some(title) { entries.push(entry_or_refusal(:title, title, home)) }
   if @company_id is some(id) { entries.push(Entry { field: :company, company_id: id }) }
   entries
 }

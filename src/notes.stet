@@ -21,9 +21,10 @@ type NoteText = Text where not unicode.trim(it).is_empty(), "can't be blank"
 
 data NewNote is Json { text: NoteText }
 
-// Whether a request could add this note.
-pub fn would_accept(text: Str) -> Bool {
-  NoteText.of(text) is some(note) and json.encode(NewNote { text: note }).size <= inputs.max_body
+// Returns none unless a request could add this note.
+pub fn text_of(text: Str) -> Text? {
+  new = NewNote { text: try NoteText.of(text) }
+  if json.encode(new).size <= inputs.max_body { new.text } else { none }
 }
 
 data Note is Json, Row {

@@ -3,9 +3,8 @@ import csv
 import error
 import json { Json }
 import unicode
-import ./details { Entry, Home }
+import ./details { Entry, Home, Typed }
 import ./inputs { Line }
-import ./match_keys
 import ./notes
 
 pub const max_bytes = 2 << 20
@@ -124,21 +123,27 @@ fn Cells.badge(self, home: Home) -> Badge {
     result.email?.text == unicode.trim(@text(:email)) and result.email?.match_key is not none
   }
 
-  parts = [@text(:name), @text(:first_name), @text(:last_name)]
-  name = parts.filter(part => not part.is_empty()).join(" ")
+  // These are read in alphabetical order, since that's how the reply lists the dropped ones.
+  var dropped = List<Column>()
+  company = keep(:company, @text(:company), edit dropped, text => Line.of(text))
+  email = keep(:email, @text(:email), edit dropped, text => entry_of(:email, text, home))
+  name = keep(:name, @full_name(), edit dropped, text => entry_of(:name, text, home))
+  note = keep(:note, @text(:note), edit dropped, text => notes.text_of(text))
+  phone = keep(:phone, @text(:phone), edit dropped, text => entry_of(:phone, text, home))
+  title = keep(:title, @text(:title), edit dropped, text => entry_of(:title, text, home))
 
-  var badge = Badge { row: @row, opts_out: @says_yes() }
-  alphabetical: List<Column> = [:company, :email, :name, :note, :phone, :title]
-  for column in alphabetical {
-    text = if column == :name { name[..] } else { @text(column) }
-    if not text.is_empty() and not badge.accept(column, text, home) { badge.dropped.push(column) }
-  }
-
-  if badge.opts_out and badge.dropped.has(:email) {
+  opts_out = @says_yes()
+  if opts_out and dropped.has(:email) {
     fail error.bad_request("row {@row} opts out, but its email isn't an address")
   }
 
-  badge
+  Badge { row: @row, name, email, phone, title, company, note, opts_out, dropped }
+}
+
+// A file has either `name` or its two parts.
+fn Cells.full_name(self) -> Text {
+  parts = [@text(:name), @text(:first_name), @text(:last_name)]
+  parts.filter(part => not part.is_empty()).join(" ")
 }
 
 fn Cells.says_yes(self) -> Bool {
@@ -149,21 +154,15 @@ fn Cells.says_yes(self) -> Bool {
   }
 }
 
-// Returns false if the book's other routes would refuse the text.
-fn Badge.accept(edit self, column: Column, text: Str, home: Home) -> Bool {
-  fits = if column == :note { notes.would_accept(text) } else { Line.of(text) is not none }
-  if not fits or text.contains("\u{0}") { return false }  // Postgres can't store a NUL.
+// `accept` returns none for a text that the book's other routes would refuse, and then the cell is
+// dropped. Postgres can't store a NUL, so they all refuse that too.
+fn keep<T>(column: Column, text: Str, edit dropped: List<Column>, accept: fn(Str) -> T?) -> T? {
+  if text.is_empty() { return none }
+  kept = if text.contains("\u{0}") { none } else { accept(text) }
+  if kept is none { dropped.push(column) }
+  kept
+}
 
-  match column {
-    :name => @name = details.typed(:name, text, match_keys.of_name(text))
-    :email => @email = details.typed(:email, text, match_keys.of_email(text) else return false)
-    :phone => @phone =
-      details.typed(:phone, text, match_keys.of_phone(text, home.country) else return false)
-    :title => @title = details.typed(:title, text, none)
-    :company => @company = text
-    :note => @note = text
-    :first_name | :last_name | :opted_out => panic("these aren't saved as text")
-  }
-
-  true
+fn entry_of(typed: Typed, text: Str, home: Home) -> Entry? {
+  Entry.of(typed, try Line.of(text), home)
 }

@@ -124,30 +124,6 @@ test "when a wrong value is removed, the next best takes its place" {
   })
 }
 
-fn listed(query: Str) -> List<Int> {
-  page = team.admin().get("/contacts?{query}")
-  List.filled_by(page.int_at("items.size"), i => page.int_at("items.{i}.id"))
-}
-
-test "the list has each person once, and finds them by any of their values" {
-  with_server(() => {
-    ann = hire("ann")
-    _ = team.add_contact(ann, `"name":"Patricia Lee","opted_out":true`)
-    _ = team.add_contact(ann, `"name":"Al Diaz","email":"al@acme.com"`)
-    _ = team.add_contact(ann, `"name":"Pat Lee"`, "phone_call")
-    _ = team.merge(team.admin(), 3, [1])
-
-    expect listed("") == [2, 3]
-    expect listed("search=patricia") == [3] and listed("search=ACME") == [2]
-    expect listed("search=_").is_empty()
-    expect listed("opted_out=false") == [2] and listed("opted_out=true") == [3]
-    expect ann.get("/contacts?opted_out=").status() == 400
-
-    rest = ann.get("/contacts?after={ann.get("/contacts?limit=1").text_at("next")}")
-    expect rest.int_at("items.size") == 1 and rest.text_at("items.0.name.text") == "Pat Lee"
-  })
-}
-
 test "a contact whose only value was removed still has a page" {
   with_server(() => {
     ann = hire("ann")
@@ -207,20 +183,6 @@ test "the best value shows behind many newer imports, older values, ties or anot
   })
 
   expect_best_of([best, Run { ..crowd, is_long: true }])
-}
-
-test "a search ignores accents, whether or not they were typed as separate characters" {
-  with_server(() => {
-    for name in ["José Núñez", "Jose\u{301} Ruiz", "Jose Diaz"] {
-      _ = team.add_contact(team.admin(), "\"name\":\"{name}\"")
-    }
-
-    for word in ["jose", "JOSÉ", "jose\u{301}"] {
-      expect listed("search={word.percent_encode()}") == [1, 2, 3]
-    }
-
-    expect listed("search=nunez") == [1] and listed("search=se+nu") == [1]
-  })
 }
 
 test "the newest of 21 imported titles shows, though it was entered first, until one is confirmed" {

@@ -12,6 +12,7 @@ import server/http
 import ./access { Role }
 import ./accounts
 import ./companies
+import ./contact_list
 import ./contacts
 import ./database
 import ./deals
@@ -64,6 +65,7 @@ fn add_routes(edit router: http.Router<access.Bearer>) {
   accounts.add_routes(edit router)
   companies.add_routes(edit router)
   contacts.add_routes(edit router)
+  contact_list.add_routes(edit router)
   imports.add_routes(edit router)
   merges.add_routes(edit router)
   sure_duplicates.add_routes(edit router)

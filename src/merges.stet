@@ -12,7 +12,7 @@ import server/http
 import server/row_ids { Id }
 import server/verbs { Verbs }
 import ./access { Contacts, Manager, Member }
-import ./contacts { Changed }
+import ./contacts { Changed, ContactPage }
 import ./differences
 import ./people
 
@@ -24,7 +24,7 @@ pub spec fn Merge.has(self, id: Int) -> Bool { @survivor_id == id or @duplicate_
 
 pub fn add_routes(edit router: http.Router<access.Bearer>) {
   router.with(people.reads_cards, group => {
-    group.change_then("POST /contacts/:id/merge", merge, contacts.page_for_manager)
+    group.change_then("POST /contacts/:id/merge", merge, survivors_page)
   })
 }
 
@@ -58,6 +58,11 @@ fn merge(manager: Manager, edit tx: Tx, id: Id<Contacts>, sent: Duplicates) -> C
 
   save(edit tx, manager, [Merge { survivor_id: id.value, duplicate_ids: sent.duplicate_ids }])
   contacts.changed(id)
+}
+
+// A change's reply has to take the same kind of caller as the change did.
+fn survivors_page(manager: Manager, edit tx: Tx, id: Id<Contacts>) -> ContactPage? {
+  contacts.show_page(manager.member, edit tx, id)
 }
 
 // The caller has to have checked the merges. Postgres prepares the table's rules again for each

@@ -2,7 +2,7 @@
 // A person is known by the survivor's id.
 import error
 import sql
-import server/db { Tx }
+import server/db { Page, PageRequest, Tx }
 import server/http
 import server/row_ids { Id }
 import ./access { Contacts, Member }
@@ -87,6 +87,24 @@ pub fn cards_of(edit tx: Tx, member: Member, persons: [Int]) -> List<Card> {
   }
 
   made
+}
+
+pub data Listed is sql.Row { id: Int }
+
+// `rows` has to have only survivors.
+pub fn page_of_cards(
+  edit tx: Tx,
+  member: Member,
+  rows: sql.Rows<Contacts>,
+  wanted: PageRequest,
+) -> Page<Card> {
+  claim if succeeds {
+    every card in result.items { card.mail_held_by is none or not card.opted_out }
+  }
+
+  found = tx.page<Listed>(rows, "id", wanted)
+  items = cards_of(edit tx, member, found.items.map(row => row.id))
+  Page { items, next: found.next }
 }
 
 fn read_rivals(edit tx: Tx, member: Member, persons: [Int]) -> List<Rivals> {

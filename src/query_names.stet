@@ -6,7 +6,7 @@ import url
 import server/http
 import ./access { Bearer }
 import ./companies
-import ./contacts
+import ./contact_list
 import ./deals
 import ./imports
 import ./inputs { Paging }
@@ -20,7 +20,7 @@ fn names<T: http.Query>() -> List<Text> {
 const names_by_route: Map<Text, List<Text>> = Map.of_pairs([
   ("GET /accounts", names<Paging>()),
   ("GET /companies", names<companies.Filter>() + names<Paging>()),
-  ("GET /contacts", names<contacts.Filter>() + names<Paging>()),
+  ("GET /contacts", names<contact_list.Filter>() + names<Paging>()),
   ("GET /contacts/:id/values", names<Paging>()),
   ("GET /contacts/:id/notes", names<Paging>()),
   ("GET /contacts/:id/duplicates", names<Paging>()),

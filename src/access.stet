@@ -128,10 +128,11 @@ pub fn names_to_rekey() -> sql.Writable<Values, sql.Everyone> {
   Values.rows().where("field = 'name'")
 }
 
-pub type Differences {}
-Differences is tables.Shared { name = "difference" }
+// The migrations call a mark a "difference".
+pub type Marks {}
+Marks is tables.Shared { name = "difference" }
 
-pub fn differences(_: Member) -> sql.Writable<Differences, sql.Everyone> { Differences.rows() }
+pub fn marks(_: Member) -> sql.Writable<Marks, sql.Everyone> { Marks.rows() }
 
 pub type Deals {}
 

@@ -17,10 +17,10 @@ import ./contacts
 import ./database
 import ./deals
 import ./details
-import ./differences
 import ./imports
 import ./inputs
 import ./mailing
+import ./marks
 import ./match_keys
 import ./merges
 import ./notes
@@ -70,7 +70,7 @@ fn add_routes(edit router: http.Router<access.Bearer>) {
   merges.add_routes(edit router)
   sure_duplicates.add_routes(edit router)
   mailing.add_routes(edit router)
-  differences.add_routes(edit router)
+  marks.add_routes(edit router)
   deals.add_routes(edit router)
   notes.add_routes(edit router)
   suggestions.add_routes(edit router)

@@ -1,5 +1,7 @@
-// Normal forms of names, emails and phones. Two values with the same key probably belong to one
-// person. A key is only used to suggest duplicates, and the book shows each value as it was typed.
+// Normal forms of names, emails and phones. Two values match if they have the same key, though the
+// book shows each as it was typed. Keys decide who is suggested, who is held off the mailing list,
+// whom an import's row fits, and which sure duplicates are merged for good. So a looser key can
+// join two people, and a stricter one can mail someone who has opted out.
 //
 // Keys are stored. Those of names are worked out again at each start. A change to an email's or a
 // phone's needs a migration, or old values stop matching new ones.

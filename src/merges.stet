@@ -13,7 +13,7 @@ import server/row_ids { Id }
 import server/verbs { Verbs }
 import ./access { Contacts, Manager, Member }
 import ./contacts { Changed, ContactPage }
-import ./differences
+import ./marks
 import ./people
 
 pub data Merge { survivor_id: Int, duplicate_ids: List<Int> }
@@ -39,7 +39,7 @@ fn merge(manager: Manager, edit tx: Tx, id: Id<Contacts>, sent: Duplicates) -> C
   // It's only saved once the whole group, survivor included, has passed both checks.
   claim before access.contacts_to_merge(_, _) {
     any check_current(_, _, ids) returned _ { ids == [id.value] + sent.duplicate_ids }
-      and any differences.check_none_among(_, _, ids) returned _ {
+      and any marks.check_none_among(_, _, ids) returned _ {
         ids == [id.value] + sent.duplicate_ids
       }
   }
@@ -54,7 +54,7 @@ fn merge(manager: Manager, edit tx: Tx, id: Id<Contacts>, sent: Duplicates) -> C
   member = manager.member
   group = [id.value] + sent.duplicate_ids
   check_current(edit tx, member, group)
-  differences.check_none_among(edit tx, member, group)
+  marks.check_none_among(edit tx, member, group)
 
   save(edit tx, manager, [Merge { survivor_id: id.value, duplicate_ids: sent.duplicate_ids }])
   contacts.changed(id)

@@ -27,7 +27,7 @@ pub fn plain_text(text: Str) -> Text {
   plain
 }
 
-// These are the marks that names are matched without.
+// These are the accents that names are matched without.
 fn is_accent(c: Char) -> Bool {
   unicode.category(c) == :nonspacing_mark and text_search.fold("{c}").is_empty()
 }

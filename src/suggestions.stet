@@ -9,8 +9,8 @@ import server/http
 import server/row_ids { Id }
 import server/verbs { Verbs }
 import ./access { Contacts, Member }
-import ./differences
 import ./inputs { Paging }
+import ./marks
 import ./people
 import ./values { Field }
 
@@ -31,7 +31,7 @@ data Pair is Json, Row { contact_id: Int, other_id: Int, matches: List<Field>, s
 // out every pair in the book.
 fn pairs(member: Member, compared: [Compared]) -> sql.Rows<Pair> {
   (contacts, values) = (access.contacts(member), access.values(member))
-  marks = differences.all_marks(member)
+  marked = marks.all_marks(member)
   """
     select person.id as contact_id, other_id, matches, score
     from {contacts} person, lateral (
@@ -48,9 +48,9 @@ fn pairs(member: Member, compared: [Compared]) -> sql.Rows<Pair> {
         join {contacts} other on other.id = theirs.contact_id
         where other.survivor_id <> person.id) shared
       where other_id not in (
-        select second_survivor from {marks} m where first_survivor = person.id
+        select second_survivor from {marked} m where first_survivor = person.id
         union all
-        select first_survivor from {marks} m where second_survivor = person.id)
+        select first_survivor from {marked} m where second_survivor = person.id)
       group by other_id) matched
     where person.merged_into is null
     """

@@ -11,7 +11,6 @@ import server/http
 import server/verbs { Verbs }
 import ./access { Manager, Member }
 import ./clashes { Name }
-import ./differences
 import ./marks { Mark }
 import ./match_keys
 import ./merges { Merge }
@@ -59,8 +58,8 @@ fn merge_sure(manager: Manager, edit tx: Tx, sent: Mode) -> Report {
   // The usual 3 s between statements may not be enough to group a whole book.
   tx.execute("set local idle_in_transaction_session_timeout = '15s'")
   keys = read_shared_keys(edit tx, manager.member)
-  marks = read_marks(edit tx, manager.member)
-  linked = sure_groups.plan(sure_groups.people_of(keys, marks))
+  marked = read_marks(edit tx, manager.member)
+  linked = sure_groups.plan(sure_groups.people_of(keys, marked))
   names = read_names(edit tx, manager.member, linked.flat_map(merge => merge.ids()))
   clear = clashes.keep_clear(linked, names)
   if not sent.preview { merges.save(edit tx, manager, clear) }
@@ -82,7 +81,7 @@ fn read_shared_keys(edit tx: Tx, member: Member) -> List<SharedKey> {
 
 fn read_marks(edit tx: Tx, member: Member) -> List<Mark> {
   tx.all<Mark>(
-    "select first_id, second_id, first_survivor, second_survivor from {differences.all_marks(member)} m"
+    "select first_id, second_id, first_survivor, second_survivor from {marks.all_marks(member)} m"
   )
 }
 

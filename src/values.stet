@@ -1,5 +1,6 @@
 // What the team has learned about a person's fields, and which value of each field survives.
-// A new value never overwrites an old one. They're all kept, and weighed when they're read.
+// A new value never overwrites an old one. Each stays until someone removes it, and they're weighed
+// when they're read.
 import json { Json }
 import sql { Row }
 

@@ -45,7 +45,7 @@ fn escaped(c: Char) -> Text {
   if Int(c) < 128 and unicode.is_punctuation_or_symbol(c) { "\\{c}" } else { "{c}" }
 }
 
-// This leaves out most of Unicode, so that the tables below are quick to build.
+// This leaves out most of Unicode, which `other_forms` would otherwise have to decompose.
 fn may_have_forms(c: Char) -> Bool {
   unicode.category(c) is not :unassigned | :private_use and unicode.script(c) is not :han | :hangul
 }
@@ -69,7 +69,9 @@ const other_forms: Map<Char, Text> = find_other_forms()
 
 fn find_other_forms() -> Map<Char, Text> {
   var forms = Map<Char, Text>()
-  for c in chars_where(c => not is_accent(c) and plain_form(c) != c) {
+
+  // Few characters pass the first test. The other way around, `stet build` warns that this is slow.
+  for c in chars_where(c => plain_form(c) != c and not is_accent(c)) {
     forms.get_or_insert(plain_form(c), "").push_char(c)
   }
 

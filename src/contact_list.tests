@@ -1,14 +1,9 @@
 import keys
 import server/scenarios
-import ./team { hire, with_server }
+import ./team { admin, hire, ids_on, with_server }
 
 with scenarios
 with Keys, keys.KeyChecks = team.server_keys()
-
-fn listed(query: Str) -> List<Int> {
-  page = team.admin().get("/contacts?{query}")
-  List.filled_by(page.int_at("items.size"), i => page.int_at("items.{i}.id"))
-}
 
 test "the list has each person once, and finds them by any of their values" {
   with_server(() => {
@@ -16,12 +11,14 @@ test "the list has each person once, and finds them by any of their values" {
     _ = team.add_contact(ann, `"name":"Patricia Lee","opted_out":true`)
     _ = team.add_contact(ann, `"name":"Al Diaz","email":"al@acme.com"`)
     _ = team.add_contact(ann, `"name":"Pat Lee"`, "phone_call")
-    _ = team.merge(team.admin(), 3, [1])
+    _ = team.merge(admin(), 3, [1])
 
-    expect listed("") == [2, 3]
-    expect listed("search=patricia") == [3] and listed("search=ACME") == [2]
-    expect listed("search=_").is_empty()
-    expect listed("opted_out=false") == [2] and listed("opted_out=true") == [3]
+    expect ids_on(admin().get("/contacts")) == [2, 3]
+    expect ids_on(admin().get("/contacts?search=patricia")) == [3]
+      and ids_on(admin().get("/contacts?search=ACME")) == [2]
+    expect ids_on(admin().get("/contacts?search=_")).is_empty()
+    expect ids_on(admin().get("/contacts?opted_out=false")) == [2]
+      and ids_on(admin().get("/contacts?opted_out=true")) == [3]
     expect ann.get("/contacts?opted_out=").status() == 400
 
     rest = ann.get("/contacts?after={ann.get("/contacts?limit=1").text_at("next")}")
@@ -32,13 +29,14 @@ test "the list has each person once, and finds them by any of their values" {
 test "a search ignores accents, whether or not they were typed as separate characters" {
   with_server(() => {
     for name in ["José Núñez", "Jose\u{301} Ruiz", "Jose Diaz"] {
-      _ = team.add_contact(team.admin(), "\"name\":\"{name}\"")
+      _ = team.add_contact(admin(), "\"name\":\"{name}\"")
     }
 
     for word in ["jose", "JOSÉ", "jose\u{301}"] {
-      expect listed("search={word.percent_encode()}") == [1, 2, 3]
+      expect ids_on(admin().get("/contacts?search={word.percent_encode()}")) == [1, 2, 3]
     }
 
-    expect listed("search=nunez") == [1] and listed("search=se+nu") == [1]
+    expect ids_on(admin().get("/contacts?search=nunez")) == [1]
+      and ids_on(admin().get("/contacts?search=se+nu")) == [1]
   })
 }

@@ -142,8 +142,7 @@ test "yes opts a person out and holds their address, and no does nothing" {
       == "2 updated [1] / 3 updated [2] / 4 added [4] / 5 added [5] / 6 added [6]"
     expect [1, 2, 3, 4, 5, 6].filter(id => page(id).json_at("opted_out") == "true") == [1, 2, 4]
     expect page(3).int_at("mail_held_by") == 4 and page(5).int_at("mail_held_by") == 1
-    mailed = admin().get("/contacts?opted_out=false")
-    expect mailed.int_at("items.size") == 1 and mailed.int_at("items.0.id") == 6
+    expect team.ids_on(admin().get("/contacts?opted_out=false")) == [6]
   })
 }
 

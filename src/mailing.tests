@@ -1,8 +1,7 @@
-import json
 import keys
 import tasks
 import server/scenarios
-import ./team { add_contact, admin, hire, with_server }
+import ./team { add_contact, admin, hire, people_ids, with_server }
 
 with scenarios
 with Keys, keys.KeyChecks = team.server_keys()
@@ -60,16 +59,6 @@ test "a misspelled opt-out is refused" {
   })
 }
 
-// Reads one person at a time, so that it tests the paging too.
-fn listed(query: Str) -> List<Int> {
-  var ids = List<Int>(), after = ""
-  loop {
-    page = admin().get("/contacts?{query}&limit=1&after={after}")
-    if page.int_at("items.size") > 0 { ids.push(page.int_at("items.0.id")) }
-    after = json.parse(page.body).at("next").opt_text() else return ids
-  }
-}
-
 test "the mailing list leaves out a person whichever of their contacts opted out" {
   with_server(() => {
     who = each(2..=4)
@@ -80,14 +69,17 @@ test "the mailing list leaves out a person whichever of their contacts opted out
     _ = team.merge(admin(), 3, [2])
     _ = team.merge(admin(), 4, [3])
     _ = team.merge(admin(), 6, [5])
-    expect listed("opted_out=false") == [1, 6] and listed("opted_out=true") == [4]
+    expect people_ids("opted_out=false") == [1, 6] and people_ids("opted_out=true") == [4]
 
     // A search may match a contact of theirs that never opted out.
-    for id in 2..=4 { expect listed("opted_out=false&search=Pat+{id}").is_empty() }
-    expect listed("opted_out=false&search=Pat+5") == [6]
+    for id in 2..=4 {
+      expect people_ids("opted_out=false&search=Pat+{id}").is_empty()
+    }
+
+    expect people_ids("opted_out=false&search=Pat+5") == [6]
 
     _ = admin().delete("/contacts/{who}/opt-out")
-    expect listed("opted_out=false") == [1, 4, 6] and listed("opted_out=true").is_empty()
+    expect people_ids("opted_out=false") == [1, 4, 6] and people_ids("opted_out=true").is_empty()
   })
 }
 
@@ -102,13 +94,13 @@ test "someone who's added again with an address that opted out is on neither lis
     _ = add_contact(admin(), `"name":"Al"`)
     if each(false, true) { expect team.mark_different(admin(), 1, 2).status() == 204 }
 
-    expect listed("opted_out=false") == [3] and listed("opted_out=true") == [1]
-    expect listed("") == [1, 2, 3]
+    expect people_ids("opted_out=false") == [3] and people_ids("opted_out=true") == [1]
+    expect people_ids("") == [1, 2, 3]
     expect not is_opted_out(2) and [1, 2, 3].map(holder) == ["null", "1", "null"]
     expect admin().get("/contacts").int_at("items.1.mail_held_by") == 1
 
     expect admin().delete("/contacts/1/opt-out").status() == 204
-    expect listed("opted_out=false") == [1, 2, 3]
+    expect people_ids("opted_out=false") == [1, 2, 3]
   })
 }
 
@@ -121,10 +113,10 @@ test "a hold goes by any email of whoever opted out, and only the one that the o
     expect holder(2) == "1"
 
     page = ann.post("/contacts/2/values", `{"source":"web_form","email":"own@acme.com"}`)
-    expect page.text_at("email.text") == "own@acme.com" and listed("opted_out=false") == [2]
+    expect page.text_at("email.text") == "own@acme.com" and people_ids("opted_out=false") == [2]
 
     expect ann.delete("/contacts/2/values/{page.int_at("email.id")}").status() == 204
-    expect holder(2) == "1" and listed("opted_out=false").is_empty()
+    expect holder(2) == "1" and people_ids("opted_out=false").is_empty()
   })
 }
 
@@ -133,10 +125,10 @@ test "a merge can start a hold, which names the lowest survivor who has opted ou
     _ = add_contact(admin(), `"email":"a.wu@gmail.com"`)
     _ = add_contact(admin(), `"email":"awu@gmail.com"`)
     _ = add_contact(admin(), `"name":"A Wu","opted_out":true`)
-    expect listed("opted_out=false") == [1, 2]
+    expect people_ids("opted_out=false") == [1, 2]
 
     _ = team.merge(admin(), 3, [1])
-    expect listed("opted_out=false").is_empty() and holder(2) == "3"
+    expect people_ids("opted_out=false").is_empty() and holder(2) == "3"
 
     _ = add_contact(admin(), `"email":"awu@gmail.com","opted_out":true`)
     expect holder(2) == "3" and holder(4) == "null"
@@ -149,10 +141,10 @@ test "merging the sure duplicates can start a hold on someone outside their grou
     _ = add_contact(admin(), `"name":"Pat Lee","email":"pat@example.com"`)
     _ = admin().post("/contacts/2/values", `{"source":"phone_call","email":"pat@home.org"}`)
     _ = add_contact(admin(), `"name":"Al Roe","email":"pat@home.org"`)
-    expect listed("opted_out=false") == [2, 3]
+    expect people_ids("opted_out=false") == [2, 3]
 
     expect team.merge_sure(admin()).json_at("merges") == `[{"survivor_id":1,"duplicate_ids":[2]}]`
-    expect listed("opted_out=false").is_empty() and holder(3) == "1"
+    expect people_ids("opted_out=false").is_empty() and holder(3) == "1"
   })
 }
 
@@ -174,8 +166,8 @@ test "a page of the mailing list is full, and the last has no `next`, wherever t
     for ids in mailed.chunks(limit) {
       page =
         admin().get("/contacts?opted_out=false&limit={limit}&after={after else panic("ended")}")
-      expect List.filled_by(page.int_at("items.size"), i => page.int_at("items.{i}.id")) == ids
-      after = json.parse(page.body).at("next").opt_text()
+      expect team.ids_on(page) == ids
+      after = team.next_of(page)
     }
 
     expect after is none
@@ -191,6 +183,6 @@ test "only a manager removes the email of someone who has opted out" {
     expect ann.delete("/contacts/2/values/1").status() == 404
     expect ann.delete("/contacts/1/values/2").status() == 204
     expect hire("meg", "manager").delete("/contacts/1/values/1").status() == 204
-    expect listed("opted_out=false") == [2]
+    expect people_ids("opted_out=false") == [2]
   })
 }

@@ -498,14 +498,8 @@ fn Model.pairs(self, compared: [Field]) -> List<SeenPair> {
     .sorted_by(pair => (pair.contact_id, pair.other_id))
 }
 
-// Reads a whole list, a few items at a time, so that it tests the paging too.
 fn Model.list<T: Json + Owned>(self, path: Str, query: Str = "") -> List<T> {
-  var items = List<T>(), after = ""
-  loop {
-    page = json.parse(@rep.get("{path}?limit=3&after={after}&{query}").body)
-    items.append(page.at("items").decode<List<T>>())
-    after = page.at("next").opt_text() else return items
-  }
+  team.read_all<T>(@rep, path, query, limit: 3)
 }
 
 fn Model.compare_person(self, id: Int) {

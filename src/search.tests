@@ -4,7 +4,7 @@ import keys
 import random { Rng }
 import unicode
 import server/scenarios
-import ./team { admin, with_server }
+import ./team { admin, ids_on, with_server }
 
 with scenarios
 with Keys, keys.KeyChecks = team.server_keys()
@@ -19,8 +19,7 @@ fn add_both(name: Str) {
 
 fn expect_found(search: Str, ids: [Int]) {
   for path in ["/contacts", "/companies"] {
-    page = admin().get("{path}?search={search.percent_encode()}")
-    expect List.filled_by(page.int_at("items.size"), i => page.int_at("items.{i}.id")) == ids
+    expect ids_on(admin().get("{path}?search={search.percent_encode()}")) == ids
   }
 }
 

@@ -6,18 +6,12 @@ import ./values
 with scenarios
 with Keys, keys.KeyChecks = team.server_keys()
 
-// Reads one pair at a time, so that it tests the paging too.
+// Such as "1 2 email+name 5", for each pair.
 fn suggested(path: Str, query: Str = "") -> List<Text> {
-  var found = List<Text>(), after = ""
-  loop {
-    page = json.decode<Page<Pair>>(admin().get("{path}?limit=1&after={after}&{query}").body)
-    for pair in page.items {
-      matches = pair.matches.map(field => field.name).join("+")
-      found.push("{pair.contact_id} {pair.other_id} {matches} {pair.score}")
-    }
-
-    after = page.next else return found
-  }
+  team.read_all<Pair>(admin(), path, query, limit: 1).map(pair => {
+    matches = pair.matches.map(field => field.name).join("+")
+    "{pair.contact_id} {pair.other_id} {matches} {pair.score}"
+  })
 }
 
 test "people are suggested by a normalized phone, email or name, and the likeliest come first" {

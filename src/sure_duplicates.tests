@@ -21,7 +21,7 @@ fn add_values(id: Int, fields: Str) {
 }
 
 // Such as "1 [3, 4] / 2 [5]".
-fn listed(reply: Reply) -> Text {
+fn merges_in(reply: Reply) -> Text {
   expect reply.status() == 200
   merges = json.decode<Report>(reply.body).merges
   merges.map(one => "{one.survivor_id} {one.duplicate_ids}").join(" / ")
@@ -41,9 +41,9 @@ test "sure duplicates are previewed, merged, and then gone" {
     ])
 
     before = contact_rows()
-    expect listed(team.merge_sure(admin(), is_preview: true)) == "1 [3, 4] / 2 [5]"
+    expect merges_in(team.merge_sure(admin(), is_preview: true)) == "1 [3, 4] / 2 [5]"
     expect people_count() == 5 and contact_rows() == before
-    expect listed(team.merge_sure(admin())) == "1 [3, 4] / 2 [5]"
+    expect merges_in(team.merge_sure(admin())) == "1 [3, 4] / 2 [5]"
     expect people_count() == 2
     expect team.merge_sure(admin()).body == `{"merges":[]}`
   })
@@ -52,9 +52,9 @@ test "sure duplicates are previewed, merged, and then gone" {
 test "a preview doesn't bind the real call" {
   with_server(() => {
     add_all([pat, pat])
-    expect listed(team.merge_sure(admin(), is_preview: true)) == "1 [2]"
+    expect merges_in(team.merge_sure(admin(), is_preview: true)) == "1 [2]"
     add_all([pat])
-    expect listed(team.merge_sure(admin())) == "1 [2, 3]"
+    expect merges_in(team.merge_sure(admin())) == "1 [2, 3]"
   })
 }
 
@@ -71,7 +71,7 @@ test "a pair isn't sure without both a name and an email" {
     ])
 
     (rows, suggested) = (contact_rows(), admin().get("/duplicates").body)
-    expect listed(team.merge_sure(admin())) == ""
+    expect merges_in(team.merge_sure(admin())) == ""
     expect contact_rows() == rows and admin().get("/duplicates").body == suggested
   })
 }
@@ -83,7 +83,7 @@ test "a sure merge is like any other, and is made by the manager who called" {
     _ = add_contact(admin(), "{pat},\"title\":\"Buyer\",\"opted_out\":true", "phone_call")
     for id in [1, 2] { _ = team.add_deal(admin(), id, "Pilot") }
     _ = team.add_note(admin(), 2, "Call back")
-    expect listed(team.merge_sure(meg)) == "1 [2]"
+    expect merges_in(team.merge_sure(meg)) == "1 [2]"
 
     page = meg.get("/contacts/2")
     expect page.int_at("id") == 1 and page.json_at("opted_out") == "true"
@@ -97,7 +97,7 @@ test "sure pairs link people through a third" {
   with_server(() => {
     add_all([pat, pat_ray, pat])
     add_values(3, pat_ray)
-    expect listed(team.merge_sure(admin())) == "1 [2, 3]"
+    expect merges_in(team.merge_sure(admin())) == "1 [2, 3]"
   })
 }
 
@@ -105,7 +105,7 @@ test "a group's lowest survivor is kept, and not a lower id that was merged befo
   with_server(() => {
     add_all([pat, pat, pat])
     _ = team.merge(admin(), 3, [1])
-    expect listed(team.merge_sure(hire("meg", "manager"))) == "2 [3]"
+    expect merges_in(team.merge_sure(hire("meg", "manager"))) == "2 [3]"
 
     page = admin().get("/contacts/2")
     expect page.int_at("merged.size") == 2
@@ -123,8 +123,8 @@ fn add_pair_that_becomes_sure() {
 test "a pair that only becomes sure through a call's merges waits for the next" {
   with_server(() => {
     add_pair_that_becomes_sure()
-    expect listed(team.merge_sure(admin())) == "1 [2]"
-    expect listed(team.merge_sure(admin())) == "1 [3]"
+    expect merges_in(team.merge_sure(admin())) == "1 [2]"
+    expect merges_in(team.merge_sure(admin())) == "1 [3]"
   })
 }
 
@@ -153,12 +153,12 @@ test "two different people aren't merged by way of a sure third, and other group
     // The mark is on a contact that has since been merged, into a lower id than 3 or a higher one.
     _ = team.mark_different(admin(), 1, 3)
     _ = team.merge(admin(), each(2, 4), [1])
-    expect listed(team.merge_sure(admin(), is_preview: true)) == "5 [6]"
-    expect listed(team.merge_sure(admin())) == "5 [6]" and people_count() == 4
+    expect merges_in(team.merge_sure(admin(), is_preview: true)) == "5 [6]"
+    expect merges_in(team.merge_sure(admin())) == "5 [6]" and people_count() == 4
 
     // Once 3 is known to be neither of the others, they're a group without 3.
     for id in [2, 4] { _ = team.mark_different(admin(), 3, id) }
-    expect listed(team.merge_sure(admin())) == "2 [4]"
+    expect merges_in(team.merge_sure(admin())) == "2 [4]"
   })
 }
 
@@ -184,7 +184,7 @@ test "a group with names that clash is left alone, though it's suggested and can
     ])
 
     for is_preview in [true, false] {
-      expect listed(team.merge_sure(admin(), is_preview)) == "10 [11]"
+      expect merges_in(team.merge_sure(admin(), is_preview)) == "10 [11]"
     }
 
     expect survivors() == "1 2 3 4 5 6 7 8 9 10 10"
@@ -205,7 +205,7 @@ test "other honorifics, and initials that are the same or left out, don't clash"
       ["John A. Smith", "SMITH, John a", "Mr John Smith"],
     ])
 
-    expect listed(team.merge_sure(admin())) == "1 [2, 3] / 4 [5, 6]"
+    expect merges_in(team.merge_sure(admin())) == "1 [2, 3] / 4 [5, 6]"
   })
 }
 
@@ -215,7 +215,7 @@ test "a name that no longer shows still clashes, but not with the same person's 
     page = admin().post("/contacts/1/values", `{"source":"phone_call","name":"Pat Lee"}`)
     expect page.text_at("name.text") == "Pat Lee"
     add_values(3, `"name":"Mrs Jo Day"`)
-    expect listed(team.merge_sure(admin())) == "3 [4]"
+    expect merges_in(team.merge_sure(admin())) == "3 [4]"
   })
 }
 
@@ -224,10 +224,10 @@ test "a merged contact's name clashes until it's removed" {
     add_sets([["Mr Pat Lee", "Pat Lee", "Mrs Pat Lee"]])
     mr = admin().get("/contacts/1").int_at("name.id")
     expect team.merge(admin(), 2, [1]).status() == 200
-    expect listed(team.merge_sure(admin())) == ""
+    expect merges_in(team.merge_sure(admin())) == ""
 
     expect admin().delete("/contacts/2/values/{mr}").status() == 204
-    expect listed(team.merge_sure(admin())) == "2 [3]"
+    expect merges_in(team.merge_sure(admin())) == "2 [3]"
   })
 }
 
@@ -240,7 +240,7 @@ test "more initials, or the same ones in another order, clash, and so do two cou
       ["J. A. Smith", "Smith, J.A."],
     ])
 
-    expect listed(team.merge_sure(admin())) == "7 [8]"
+    expect merges_in(team.merge_sure(admin())) == "7 [8]"
   })
 }
 
@@ -251,7 +251,7 @@ test "names only clash if they match, even when they aren't what links their peo
       add_values(at + 1, "\"name\":\"{name}\"")
     }
 
-    expect listed(team.merge_sure(admin())) == "1 [2]"
+    expect merges_in(team.merge_sure(admin())) == "1 [2]"
   })
 }
 
@@ -274,7 +274,7 @@ test "when two managers merge the sure duplicates at once, each merge is in one 
     meg = hire("meg", "manager")
     add_all([pat, pat, ann_wu, ann_wu])
     replies = race(() => team.merge_sure(admin()), () => team.merge_sure(meg))
-    expect replies.map(reply => listed(reply)).sorted() == ["", "1 [2] / 3 [4]"]
+    expect replies.map(reply => merges_in(reply)).sorted() == ["", "1 [2] / 3 [4]"]
     expect survivors() == "1 1 3 3"
   })
 }
@@ -284,7 +284,7 @@ test "a mark that races with the call either keeps its pair apart or is refused"
   with_server(() => {
     add_all([pat, pat, ann_wu, ann_wu])
     replies = race(() => team.merge_sure(admin()), () => team.mark_different(admin(), 1, 2))
-    expect (listed(replies[0]), replies[1].status(), survivors()) is ("3 [4]", 204, "1 2 3 3")
+    expect (merges_in(replies[0]), replies[1].status(), survivors()) is ("3 [4]", 204, "1 2 3 3")
       | ("1 [2] / 3 [4]", 409, "1 1 3 3")
   })
 }
@@ -294,7 +294,7 @@ test "a merge by hand that races with the call comes wholly before it or is refu
   with_server(() => {
     add_all([pat, pat, ann_wu])
     replies = race(() => team.merge_sure(admin()), () => team.merge(admin(), 3, [2]))
-    expect (listed(replies[0]), replies[1].status(), survivors()) is ("1 [3]", 200, "1 1 1")
+    expect (merges_in(replies[0]), replies[1].status(), survivors()) is ("1 [3]", 200, "1 1 1")
       | ("1 [2]", 409, "1 1 3")
   })
 }
@@ -315,6 +315,6 @@ test "the sure duplicates are merged together or not at all, whatever fails" {
     start([])
 
     // A retry isn't a second call, which would go on to merge 3.
-    expect listed(team.merge_sure(manager)) == "1 [2] / 4 [5]" and survivors() == "1 1 3 4 4"
+    expect merges_in(team.merge_sure(manager)) == "1 [2] / 4 [5]" and survivors() == "1 1 3 4 4"
   })
 }

@@ -1,5 +1,5 @@
 // Helpers for the tests that run the real server beside an empty database.
-import json
+import json { Json }
 import keys { FakeKeys }
 import server/db { Schema }
 import server/scenarios { Reply, TestClient, as_user }
@@ -8,6 +8,8 @@ import ./database
 import ./main
 
 const admin_token: Str = "the admin's token for tests"
+
+// ## The server and its callers
 
 // The test database accepts any client, so its password is empty.
 pub fn server_keys() -> FakeKeys {
@@ -31,6 +33,8 @@ pub fn hire(name: Str, role: Str = "rep") -> TestClient {
   id = admin().post("/accounts", body).int_at("id")
   with_token(name, admin().post("/accounts/{id}/token", "").text_at("token"))
 }
+
+// ## Changing the book
 
 // Returns the id of a new contact. `fields` is the inside of a JSON object.
 pub fn add_contact(rep: TestClient, fields: Str, source: Str = "web_form") -> Int {
@@ -67,4 +71,29 @@ pub const show_query: Str = "source=trade_show&collected_at=2026-06-01T00:00:00Z
 pub fn import_rows(rep: TestClient, file: Str, query: Str = show_query) -> Reply {
   client = rep.with_header("content-type", "text/csv")
   client.call_with_bytes("POST", "/imports?{query}", file.replace(" / ", "\n"))
+}
+
+// ## Reading lists
+
+pub fn ids_on(page: Reply) -> List<Int> {
+  List.filled_by(page.int_at("items.size"), i => page.int_at("items.{i}.id"))
+}
+
+pub fn next_of(page: Reply) -> Text? { json.parse(page.body).at("next").opt_text() }
+
+// Reads a whole list, `limit` items at a time, so that it tests the paging too.
+pub fn read_all<T: Json + Owned>(rep: TestClient, path: Str, query: Str, limit: Int) -> List<T> {
+  var items = List<T>(), after = ""
+  loop {
+    page = rep.get("{path}?limit={limit}&after={after}&{query}")
+    items.append(json.decode<List<T>>(page.json_at("items")))
+    after = next_of(page) else return items
+  }
+}
+
+data Identified is Json { id: Int }
+
+// Returns everyone whom `GET /contacts` lists.
+pub fn people_ids(query: Str) -> List<Int> {
+  read_all<Identified>(admin(), "/contacts", query, limit: 1).map(person => person.id)
 }

@@ -8,8 +8,8 @@ with Keys, keys.KeyChecks = team.server_keys()
 test "a company that one rep adds is found by another" {
   with_server(() => {
     (ann, bo) = (hire("ann"), hire("bo"))
-    expect ann.post("/companies", `{"name":"Acme"}`).status() == 201
-    expect ann.post("/companies", `{"name":"100% Wool"}`).status() == 201
+    expect team.add_company(ann, "Acme").status() == 201
+    expect team.add_company(ann, "100% Wool").status() == 201
     expect bo.get("/companies/1").body == `{"id":1,"name":"Acme"}`
     expect bo.get("/companies/3").status() == 404
     expect bo.get("/companies").int_at("items.size") == 2
@@ -21,9 +21,7 @@ test "a company that one rep adds is found by another" {
 test "a search of companies ignores accents" {
   with_server(() => {
     ann = hire("ann")
-    for name in ["Société Générale", "Acme"] {
-      _ = ann.post("/companies", "\{\"name\":\"{name}\"}")
-    }
+    for name in ["Société Générale", "Acme"] { _ = team.add_company(ann, name) }
 
     expect ann.get("/companies?search=societe").json_at("items")
       == `[{"id":1,"name":"Société Générale"}]`

@@ -10,7 +10,7 @@ with Keys, keys.KeyChecks = team.server_keys()
 test "a contact's page shows each field with its source" {
   with_server(() => {
     (ann, bo) = (hire("ann"), hire("bo"))
-    _ = ann.post("/companies", `{"name":"Acme"}`)
+    _ = team.add_company(ann, "Acme")
     added = ann.post(
       "/contacts",
       """
@@ -101,10 +101,10 @@ test "a later import doesn't replace a confirmed value, and a later call does" {
     ann = hire("ann")
     _ = team.add_contact(ann, `"phone":"415 555 0100"`, "phone_call")
     wait(1m)
-    page = ann.post("/contacts/1/values", `{"source":"web_form","phone":"555 0111","name":"Pat"}`)
+    page = team.add_values(ann, 1, `"phone":"555 0111","name":"Pat"`)
     expect page.text_at("phone.text") == "415 555 0100" and page.text_at("name.text") == "Pat"
 
-    called = ann.post("/contacts/1/values", `{"source":"phone_call","phone":"555 0122"}`)
+    called = team.add_values(ann, 1, `"phone":"555 0122"`, "phone_call")
     expect called.text_at("phone.text") == "555 0122"
     expect ann.get("/contacts/1/values").int_at("items.size") == 4
     expect ann.post("/contacts/1/values", `{"source":"phone_call"}`).status() == 400
@@ -117,7 +117,7 @@ test "when a wrong value is removed, the next best takes its place" {
     ann = hire("ann")
     _ = team.add_contact(ann, `"name":"Pat"`)
     other = team.add_contact(ann, `"name":"Al"`)
-    wrong = ann.post("/contacts/1/values", `{"source":"phone_call","name":"Pta"}`).int_at("name.id")
+    wrong = team.add_values(ann, 1, `"name":"Pta"`, "phone_call").int_at("name.id")
     expect ann.delete("/contacts/{other}/values/{wrong}").status() == 404
     expect ann.delete("/contacts/1/values/{wrong}").status() == 204
     expect ann.get("/contacts/1").text_at("name.text") == "Pat"
@@ -141,7 +141,7 @@ type Runs = List<Run> where it.size <= 5
 fn expect_best_of(runs: [Run]) {
   with_server(() => {
     admin = team.admin()
-    for _ in 0..2 { _ = team.add_contact(admin, `"email":"pat@acme.com"`) }
+    team.add_copies(admin, 2, `"email":"pat@acme.com"`)
     _ = team.add_contact(admin, `"name":"Al","collected_at":"2026-01-01T00:00:00Z"`, "phone_call")
     var entered = List<(Run, Text)>()
     for at, run in runs {

@@ -30,7 +30,7 @@ fn is_refused_by(rule: Str, statement: sql.Statement, then: sql.Statement? = non
 
 test "the database itself refuses a write that breaks a rule" {
   with_server(() => {
-    for _ in 1..=4 { _ = add_contact(admin(), `"name":"Pat","opted_out":true`) }
+    team.add_copies(admin(), 4, `"name":"Pat","opted_out":true`)
     _ = team.mark_different(admin(), 1, 2)
     _ = team.add_deal(admin(), 1, "Pilot")
     _ = team.add_note(admin(), 1, "Call back")
@@ -55,10 +55,7 @@ test "the database itself refuses a write that breaks a rule" {
 // Contact 2 has opted out, has a deal and a note, and is merged into 1. The others stand alone.
 fn with_merged_pair(scene: fn()) {
   with_server(() => {
-    for id in 1..=4 {
-      _ = add_contact(admin(), "\"name\":\"Pat\",\"opted_out\":{id == 2}")
-    }
-
+    team.add_pats(4, opted_out_id: 2)
     _ = team.add_deal(admin(), 2, "Pilot")
     _ = team.add_note(admin(), 2, "Call back")
     expect team.merge(admin(), 1, [2]).status() == 200
@@ -134,7 +131,7 @@ fn edits_of_a_name() -> List<sql.Statement> {
 
 test "a company can't be renamed or deleted" {
   with_server(() => {
-    _ = admin().post("/companies", `{"name":"Acme"}`)
+    _ = team.add_company(admin(), "Acme")
     expect is_refused_by("company_is_final", "update company set name = 'Other'")
     expect is_refused_by("company_is_kept", "delete from company")
   })

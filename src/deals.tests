@@ -27,7 +27,7 @@ test "the survivor's page has every deal of the group, even identical ones, and 
 test "a deal that's added during a merge reaches the survivor" {
   with_server(() => {
     ann = hire("ann")
-    for _ in 0..2 { _ = add_contact(ann, `"name":"Pat"`) }
+    team.add_copies(ann, 2, `"name":"Pat"`)
     statuses = simulate(only: [], () => tasks.map_index(2, i => {
       if i == 0 { merge(admin(), 1, [2]).status() } else { team.add_deal(ann, 2, "Pilot").status() }
     }))
@@ -39,7 +39,7 @@ test "a deal that's added during a merge reaches the survivor" {
 test "a rep changes a deal's terms, and finds it by them" {
   with_server(() => {
     ann = hire("ann")
-    _ = ann.post("/companies", `{"name":"Acme"}`)
+    _ = team.add_company(ann, "Acme")
     pat = add_contact(ann, `"name":"Pat"`)
     for title in ["Pilot", "Renewal"] { _ = team.add_deal(ann, pat, title) }
 

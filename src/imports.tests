@@ -105,7 +105,7 @@ test "a row's number with no country code is read as one in the team's country" 
 test "a spreadsheet's file finds its companies, and loses only its bad cells" {
   with_server(() => {
     rep = hire("rep")
-    for _ in 0..2 { _ = rep.post("/companies", `{"name":"Société Générale"}`) }
+    for _ in 0..2 { _ = team.add_company(rep, "Société Générale") }
     file = """
       \u{feff}Badge ID,First Name,Last Name,Email,Phone,Company,Note
       7,Ann,Wu,n/a,212 555 0199,SOCIETE GENERALE,Wants a demo
@@ -234,10 +234,7 @@ test "a name that suggestions can't match doesn't add its row again" {
 
 test "a stored company's outer spaces are ignored, and its twin doesn't stand in for it" {
   with_server(() => {
-    for name in [`{"name":" Acmé\u00a0"}`, `{"name":"ACME"}`] {
-      _ = admin().post("/companies", name)
-    }
-
+    for name in [" Acmé\u{a0}", "ACME"] { _ = team.add_company(admin(), name) }
     fields = `"email":"a@x.org","company_id":2,"collected_at":"2026-06-01T00:00:00Z"`
     _ = team.add_contact(admin(), fields, "trade_show")
     expect outcomes(import_rows(admin(), "email,company / a@x.org,ACME")) == "2 updated [1]"

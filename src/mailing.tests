@@ -11,10 +11,7 @@ fn is_opted_out(id: Int) -> Bool { admin().get("/contacts/{id}").json_at("opted_
 test "one opt-out anywhere in a chain of merges opts out the survivor" {
   with_server(() => {
     who = each(1..=4)
-    for id in 1..=4 {
-      _ = add_contact(admin(), "\"name\":\"Pat\",\"opted_out\":{id == who}")
-    }
-
+    team.add_pats(4, opted_out_id: who)
     _ = team.merge(admin(), 2, [1])
     expect is_opted_out(2) == (who <= 2)
     _ = team.merge(admin(), 4, [2, 3])
@@ -25,7 +22,7 @@ test "one opt-out anywhere in a chain of merges opts out the survivor" {
 test "an opt-out isn't lost if it's sent to a contact as it's merged away" {
   with_server(() => {
     ann = hire("ann")
-    for _ in 0..2 { _ = add_contact(ann, `"name":"Pat"`) }
+    team.add_copies(ann, 2, `"name":"Pat"`)
     statuses = tasks.map_index(2, i => {
       if i == 0 { return team.merge(admin(), 1, [2]).status() }
       ann.put("/contacts/2/opt-out", "").status()
@@ -38,7 +35,7 @@ test "an opt-out isn't lost if it's sent to a contact as it's merged away" {
 test "only a manager opts someone back in, and a later merge doesn't revive the old opt-out" {
   with_server(() => {
     ann = hire("ann")
-    for _ in 0..3 { _ = add_contact(ann, `"name":"Pat"`) }
+    team.add_copies(ann, 3, `"name":"Pat"`)
     _ = team.merge(admin(), 2, [1])
     expect ann.put("/contacts/1/opt-out", "").status() == 204
     expect ann.put("/contacts/9/opt-out", "").status() == 404
@@ -89,9 +86,11 @@ fn holder(id: Int) -> Text { admin().get("/contacts/{id}").json_at("mail_held_by
 
 test "someone who's added again with an address that opted out is on neither list" {
   with_server(() => {
-    _ = add_contact(admin(), `"email":"pat@example.com","opted_out":true`)
-    _ = add_contact(admin(), `"email":"PAT+x@example.com"`)
-    _ = add_contact(admin(), `"name":"Al"`)
+    team.add_contacts(admin(), [
+      `"email":"pat@example.com","opted_out":true`,
+      `"email":"PAT+x@example.com"`,
+      `"name":"Al"`,
+    ])
     if each(false, true) { expect team.mark_different(admin(), 1, 2).status() == 204 }
 
     expect people_ids("opted_out=false") == [3] and people_ids("opted_out=true") == [1]
@@ -108,11 +107,11 @@ test "a hold goes by any email of whoever opted out, and only the one that the o
   with_server(() => {
     ann = hire("ann")
     _ = add_contact(ann, `"email":"old@acme.com","opted_out":true`)
-    _ = ann.post("/contacts/1/values", `{"source":"web_form","email":"new@acme.com"}`)
+    _ = team.add_values(ann, 1, `"email":"new@acme.com"`)
     _ = add_contact(ann, `"email":"old@acme.com"`)
     expect holder(2) == "1"
 
-    page = ann.post("/contacts/2/values", `{"source":"web_form","email":"own@acme.com"}`)
+    page = team.add_values(ann, 2, `"email":"own@acme.com"`)
     expect page.text_at("email.text") == "own@acme.com" and people_ids("opted_out=false") == [2]
 
     expect ann.delete("/contacts/2/values/{page.int_at("email.id")}").status() == 204
@@ -122,9 +121,11 @@ test "a hold goes by any email of whoever opted out, and only the one that the o
 
 test "a merge can start a hold, which names the lowest survivor who has opted out" {
   with_server(() => {
-    _ = add_contact(admin(), `"email":"a.wu@gmail.com"`)
-    _ = add_contact(admin(), `"email":"awu@gmail.com"`)
-    _ = add_contact(admin(), `"name":"A Wu","opted_out":true`)
+    team.add_contacts(admin(), [
+      `"email":"a.wu@gmail.com"`,
+      `"email":"awu@gmail.com"`,
+      `"name":"A Wu","opted_out":true`,
+    ])
     expect people_ids("opted_out=false") == [1, 2]
 
     _ = team.merge(admin(), 3, [1])
@@ -139,7 +140,7 @@ test "merging the sure duplicates can start a hold on someone outside their grou
   with_server(() => {
     _ = add_contact(admin(), `"name":"Pat Lee","email":"pat@example.com","opted_out":true`)
     _ = add_contact(admin(), `"name":"Pat Lee","email":"pat@example.com"`)
-    _ = admin().post("/contacts/2/values", `{"source":"phone_call","email":"pat@home.org"}`)
+    _ = team.add_values(admin(), 2, `"email":"pat@home.org"`, "phone_call")
     _ = add_contact(admin(), `"name":"Al Roe","email":"pat@home.org"`)
     expect people_ids("opted_out=false") == [2, 3]
 
@@ -158,7 +159,7 @@ test "a page of the mailing list is full, and the last has no `next`, wherever t
         mailed.push(add_contact(admin(), "\"email\":\"al{place}@example.com\""))
       }
 
-      for _ in 0..run { _ = add_contact(admin(), `"email":"pat@example.com"`) }
+      team.add_copies(admin(), run, `"email":"pat@example.com"`)
     }
 
     limit = each(1..=5)

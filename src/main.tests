@@ -1,5 +1,4 @@
 // Tests of the whole server.
-import json
 import keys
 import server/access_test { Customer }
 import server/request_search
@@ -38,8 +37,8 @@ test "a bad setting stops the server from starting, and its message names the se
 test "a merge is saved whole or not at all, whatever fails" {
   set_time_limit(5m)
   with_server(() => {
+    team.add_pats(3, opted_out_id: 3)
     for id in 1..=3 {
-      _ = add_contact(admin(), "\"name\":\"Pat\",\"opted_out\":{id == 3}")
       _ = team.add_deal(admin(), id, "Pilot")
       _ = team.add_note(admin(), id, "Call back")
     }
@@ -77,7 +76,7 @@ fn set_up_team(name: Str) -> Customer {
   ids = List.filled_by(7, _ => add_contact(rep, "\"name\":\"{name}\""))
   _ = rep.post("/contacts/{ids[0]}/values", `{"source":"other","title":"Buyer"}`)
   for other in [ids[1], ids[4]] {
-    _ = rep.post("/companies", json.object().text("name", name).finish())
+    _ = team.add_company(rep, name)
     _ = team.add_deal(rep, ids[0], name)
     _ = team.add_note(rep, ids[0], name)
     _ = team.mark_different(rep, ids[0], other)
@@ -86,10 +85,7 @@ fn set_up_team(name: Str) -> Customer {
   _ = team.import_rows(rep, "name,phone,company,note / {name},415 555 0100,{name},{name}")
   _ = merge(manager, ids[0], [ids[2], ids[6]])
   _ = team.merge_sure(manager)
-  for _ in 0..2 {
-    _ = add_contact(rep, "\"name\":\"{name}\",\"email\":\"twin@acme.com\"")
-  }
-
+  team.add_copies(rep, 2, "\"name\":\"{name}\",\"email\":\"twin@acme.com\"")
   _ = rep.put("/contacts/{ids[0]}/opt-out", "")
   for path in ["/accounts", "/companies", "/contacts", "/deals", "/duplicates"] {
     read_second_page(rep, path)

@@ -8,7 +8,7 @@ with Keys, keys.KeyChecks = team.server_keys()
 
 fn with_contacts(count: Int, scene: fn()) {
   with_server(() => {
-    for _ in 0..count { _ = add_contact(admin(), `"name":"Pat"`) }
+    team.add_copies(admin(), count, `"name":"Pat"`)
     scene()
   })
 }

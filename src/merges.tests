@@ -43,11 +43,11 @@ test "each field survives from its best source, whichever contact is kept" {
 test "a merged contact's id leads to the survivor, even after another merge" {
   with_server(() => {
     (ann, meg) = (hire("ann"), hire("meg", "manager"))
-    for name in ["A", "B", "C"] { _ = add_contact(ann, "\"name\":\"{name}\"") }
+    team.add_contacts(ann, [`"name":"A"`, `"name":"B"`, `"name":"C"`])
     expect team.merge(meg, 2, [1]).status() == 200
     expect team.merge(admin(), 3, [2, 2]).status() == 200
 
-    page = ann.post("/contacts/1/values", `{"source":"other","title":"Buyer"}`)
+    page = team.add_values(ann, 1, `"title":"Buyer"`, "other")
     expect page.int_at("id") == 3 and page.text_at("title.text") == "Buyer"
     expect page.int_at("merged.0.merged_by") == 3 and page.int_at("merged.1.merged_by") == 1
     expect ann.get("/contacts/2").body == page.body
@@ -58,7 +58,7 @@ test "a merged contact's id leads to the survivor, even after another merge" {
 test "a merge is refused whole if it's a rep's, or names a missing or a merged contact" {
   with_server(() => {
     ann = hire("ann")
-    for _ in 0..4 { _ = add_contact(ann, `"name":"Pat"`) }
+    team.add_copies(ann, 4, `"name":"Pat"`)
     _ = team.merge(admin(), 1, [2])
     before = test_db.rows("select * from contact order by id")
 
@@ -76,7 +76,7 @@ test "a merge is refused whole if it's a rep's, or names a missing or a merged c
 test "when two managers merge a pair in opposite directions, only one does" {
   with_server(() => {
     managers = [admin(), hire("meg", "manager")]
-    for _ in 0..2 { _ = add_contact(admin(), `"name":"Pat"`) }
+    team.add_copies(admin(), 2, `"name":"Pat"`)
     statuses = tasks.map_index(2, i => team.merge(managers[i], 1 + i, [2 - i]).status())
     expect statuses.sorted() == [200, 409]
     expect admin().get("/contacts/1").body == admin().get("/contacts/2").body

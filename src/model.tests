@@ -549,7 +549,7 @@ data Start { sent: Sent, opted_out: Bool }
 fn play(starts: [Start], actions: [Action]) {
   with_server(() => {
     var model = Model { rep: team.hire("ann") }
-    for name in companies { _ = model.rep.post("/companies", "\{\"name\":\"{name}\"}") }
+    for name in companies { _ = team.add_company(model.rep, name) }
     for start in starts { model.add_contact(start.sent, start.opted_out) }
     for step, action in actions {
       model.act(action)

@@ -12,9 +12,8 @@ with Keys, keys.KeyChecks = team.server_keys()
 // Adds a contact and a company with this name, and so they have the same id.
 fn add_both(name: Str) {
   contact = json.object().text("source", "web_form").text("name", name).finish()
-  company = json.object().text("name", name).finish()
   expect admin().post("/contacts", contact).int_at("id")
-    == admin().post("/companies", company).int_at("id")
+    == team.add_company(admin(), name).int_at("id")
 }
 
 fn expect_found(search: Str, ids: [Int]) {
@@ -25,7 +24,7 @@ fn expect_found(search: Str, ids: [Int]) {
 
 test "a search of contacts looks at a title and not a company, and an accent alone finds anyone" {
   with_server(() => {
-    _ = admin().post("/companies", `{"name":"Globex"}`)
+    _ = team.add_company(admin(), "Globex")
     _ = team.add_contact(admin(), `"name":"Pat Lee","title":"Buyer","company_id":1`)
     for (search, count) in [("buyer", 1), ("globex", 0), ("\u{301}", 1)] {
       expect admin().get("/contacts?search={search.percent_encode()}").int_at("items.size") == count

@@ -16,7 +16,7 @@ fn suggested(path: Str, query: Str = "") -> List<Text> {
 
 test "people are suggested by a normalized phone, email or name, and the likeliest come first" {
   with_server(() => {
-    for fields in [
+    team.add_contacts(admin(), [
       `"name":"José Díaz","email":"jose@acme.com","phone":"(415) 555-0100","title":"Buyer"`,
       `"name":"DIAZ, Jose"`,
       `"phone":"+1 415 555 0100"`,
@@ -24,9 +24,7 @@ test "people are suggested by a normalized phone, email or name, and the likelie
       `"name":"Al Stone","phone":"415 555 0100 x2","title":"Buyer"`,
       `"name":"?"`,
       `"name":"?"`,
-    ] {
-      _ = add_contact(admin(), fields)
-    }
+    ])
 
     (by_name, by_phone, by_both) = ("1 2 name 1", "1 3 phone 2", "1 4 email+name 5")
     expect suggested("/contacts/1/duplicates") == [by_both, by_phone, by_name]
@@ -42,7 +40,7 @@ test "a survivor is suggested by its duplicates' old values, and stops at their 
   with_server(() => {
     _ = add_contact(admin(), `"email":"old@acme.com"`)
     _ = add_contact(admin(), `"email":"new@acme.com"`, "phone_call")
-    for _ in 0..2 { _ = add_contact(admin(), `"email":"old@acme.com"`) }
+    team.add_copies(admin(), 2, `"email":"old@acme.com"`)
     _ = team.mark_different(admin(), 1, 4)
     _ = merge(admin(), 2, [1])
     expect suggested("/duplicates") == ["2 3 email 4", "3 4 email 4"]
@@ -63,17 +61,17 @@ test "a number with no country code is read as one in the team's country" {
 
 test "asking for duplicates by company doesn't answer that there are none" {
   with_server(() => {
-    _ = admin().post("/companies", `{"name":"Acme"}`)
-    for _ in 0..2 { _ = add_contact(admin(), `"name":"Pat","company_id":1`) }
+    _ = team.add_company(admin(), "Acme")
+    team.add_copies(admin(), 2, `"name":"Pat","company_id":1`)
     expect admin().get("/duplicates?field=company").status() == 400
   })
 }
 
 test "each field that can be asked for finds two contacts who share it" {
   with_server(() => {
-    _ = admin().post("/companies", `{"name":"Acme"}`)
+    _ = team.add_company(admin(), "Acme")
     twin = `"name":"Pat","email":"pat@acme.com","phone":"555 0100","title":"Buyer","company_id":1`
-    for _ in 0..2 { _ = add_contact(admin(), twin) }
+    team.add_copies(admin(), 2, twin)
     field = each(values.Field.all)
     reply = admin().get("/duplicates?field={field.name}")
     expect reply.status() == 400 or reply.json_at("items.0.matches") == "[\"{field.name}\"]"

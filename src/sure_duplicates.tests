@@ -2,7 +2,7 @@ import keys
 import tasks
 import server/scenarios { Reply, anonymous, kill, start, wait }
 import server/test_db
-import ./team { add_contact, admin, hire, with_server }
+import ./team { add_contact, add_contacts, add_values, admin, hire, with_server }
 
 with scenarios
 with Keys, keys.KeyChecks = team.server_keys()
@@ -10,15 +10,6 @@ with Keys, keys.KeyChecks = team.server_keys()
 const pat: Str = `"name":"Pat Lee","email":"pat@example.com"`
 const pat_ray: Str = `"name":"Pat Ray","email":"pat@home.org"`
 const ann_wu: Str = `"name":"Ann Wu","email":"ann@example.com"`
-
-fn add_all(book: [Str]) {
-  for fields in book { _ = add_contact(admin(), fields) }
-}
-
-fn add_values(id: Int, fields: Str) {
-  expect admin().post("/contacts/{id}/values", "\{\"source\":\"web_form\",{fields}}").status()
-    == 200
-}
 
 // Such as "1 [3, 4] / 2 [5]".
 fn merges_in(reply: Reply) -> Text {
@@ -32,7 +23,7 @@ fn contact_rows() -> Text { "{test_db.rows("select * from contact order by id")}
 
 test "sure duplicates are previewed, merged, and then gone" {
   with_server(() => {
-    add_all([
+    add_contacts(admin(), [
       pat,
       ann_wu,
       `"name":"LEE, Pat","email":"PAT+expo@example.com"`,
@@ -51,16 +42,16 @@ test "sure duplicates are previewed, merged, and then gone" {
 
 test "a preview doesn't bind the real call" {
   with_server(() => {
-    add_all([pat, pat])
+    add_contacts(admin(), [pat, pat])
     expect merges_in(team.merge_sure(admin(), is_preview: true)) == "1 [2]"
-    add_all([pat])
+    add_contacts(admin(), [pat])
     expect merges_in(team.merge_sure(admin())) == "1 [2, 3]"
   })
 }
 
 test "a pair isn't sure without both a name and an email" {
   with_server(() => {
-    add_all([
+    add_contacts(admin(), [
       `"name":"Ann Wu","email":"info@acme.com","phone":"415 555 0000"`,
       `"name":"Bob Ray","email":"info@acme.com","phone":"415 555 0000"`,
       `"name":"Ann Wu","email":"ann@home.org","phone":"415 555 0000"`,
@@ -95,15 +86,15 @@ test "a sure merge is like any other, and is made by the manager who called" {
 
 test "sure pairs link people through a third" {
   with_server(() => {
-    add_all([pat, pat_ray, pat])
-    add_values(3, pat_ray)
+    add_contacts(admin(), [pat, pat_ray, pat])
+    _ = add_values(admin(), 3, pat_ray)
     expect merges_in(team.merge_sure(admin())) == "1 [2, 3]"
   })
 }
 
 test "a group's lowest survivor is kept, and not a lower id that was merged before" {
   with_server(() => {
-    add_all([pat, pat, pat])
+    add_contacts(admin(), [pat, pat, pat])
     _ = team.merge(admin(), 3, [1])
     expect merges_in(team.merge_sure(hire("meg", "manager"))) == "2 [3]"
 
@@ -115,9 +106,9 @@ test "a group's lowest survivor is kept, and not a lower id that was merged befo
 }
 
 fn add_pair_that_becomes_sure() {
-  add_all([pat, pat, pat_ray])
-  add_values(1, `"name":"Pat Ray"`)
-  add_values(2, `"email":"pat@home.org"`)
+  add_contacts(admin(), [pat, pat, pat_ray])
+  _ = add_values(admin(), 1, `"name":"Pat Ray"`)
+  _ = add_values(admin(), 2, `"email":"pat@home.org"`)
 }
 
 test "a pair that only becomes sure through a call's merges waits for the next" {
@@ -131,7 +122,7 @@ test "a pair that only becomes sure through a call's merges waits for the next" 
 test "only a manager who says whether it's a preview merges the sure duplicates" {
   with_server(() => {
     ann = hire("ann")
-    add_all([pat, pat])
+    add_contacts(admin(), [pat, pat])
     for is_preview in [true, false] {
       expect team.merge_sure(ann, is_preview).status() == 403
       expect team.merge_sure(anonymous(), is_preview).status() == 401
@@ -148,7 +139,7 @@ test "only a manager who says whether it's a preview merges the sure duplicates"
 
 test "two different people aren't merged by way of a sure third, and other groups still are" {
   with_server(() => {
-    add_all([`"name":"Patty"`, pat, pat, pat, ann_wu, ann_wu])
+    add_contacts(admin(), [`"name":"Patty"`, pat, pat, pat, ann_wu, ann_wu])
 
     // The mark is on a contact that has since been merged, into a lower id than 3 or a higher one.
     _ = team.mark_different(admin(), 1, 3)
@@ -212,9 +203,9 @@ test "other honorifics, and initials that are the same or left out, don't clash"
 test "a name that no longer shows still clashes, but not with the same person's others" {
   with_server(() => {
     add_sets([["Mr Pat Lee", "Mrs Pat Lee"], ["Mr Jo Day", "Jo Day"]])
-    page = admin().post("/contacts/1/values", `{"source":"phone_call","name":"Pat Lee"}`)
+    page = add_values(admin(), 1, `"name":"Pat Lee"`, "phone_call")
     expect page.text_at("name.text") == "Pat Lee"
-    add_values(3, `"name":"Mrs Jo Day"`)
+    _ = add_values(admin(), 3, `"name":"Mrs Jo Day"`)
     expect merges_in(team.merge_sure(admin())) == "3 [4]"
   })
 }
@@ -248,7 +239,7 @@ test "names only clash if they match, even when they aren't what links their peo
   with_server(() => {
     add_sets([["Pat Lee", "Pat Lee"], ["Jo Day", "Jo Day"]])
     for at, name in ["Mr A. Al Roe", "Mrs B. Bo Roe", "Mr Roe", "Mrs Roe"] {
-      add_values(at + 1, "\"name\":\"{name}\"")
+      _ = add_values(admin(), at + 1, "\"name\":\"{name}\"")
     }
 
     expect merges_in(team.merge_sure(admin())) == "1 [2]"
@@ -272,7 +263,7 @@ test "when two managers merge the sure duplicates at once, each merge is in one 
   set_time_limit(5m)
   with_server(() => {
     meg = hire("meg", "manager")
-    add_all([pat, pat, ann_wu, ann_wu])
+    add_contacts(admin(), [pat, pat, ann_wu, ann_wu])
     replies = race(() => team.merge_sure(admin()), () => team.merge_sure(meg))
     expect replies.map(reply => merges_in(reply)).sorted() == ["", "1 [2] / 3 [4]"]
     expect survivors() == "1 1 3 3"
@@ -282,7 +273,7 @@ test "when two managers merge the sure duplicates at once, each merge is in one 
 test "a mark that races with the call either keeps its pair apart or is refused" {
   set_time_limit(5m)
   with_server(() => {
-    add_all([pat, pat, ann_wu, ann_wu])
+    add_contacts(admin(), [pat, pat, ann_wu, ann_wu])
     replies = race(() => team.merge_sure(admin()), () => team.mark_different(admin(), 1, 2))
     expect (merges_in(replies[0]), replies[1].status(), survivors()) is ("3 [4]", 204, "1 2 3 3")
       | ("1 [2] / 3 [4]", 409, "1 1 3 3")
@@ -292,7 +283,7 @@ test "a mark that races with the call either keeps its pair apart or is refused"
 test "a merge by hand that races with the call comes wholly before it or is refused" {
   set_time_limit(5m)
   with_server(() => {
-    add_all([pat, pat, ann_wu])
+    add_contacts(admin(), [pat, pat, ann_wu])
     replies = race(() => team.merge_sure(admin()), () => team.merge(admin(), 3, [2]))
     expect (merges_in(replies[0]), replies[1].status(), survivors()) is ("1 [3]", 200, "1 1 1")
       | ("1 [2]", 409, "1 1 3")
@@ -303,7 +294,7 @@ test "the sure duplicates are merged together or not at all, whatever fails" {
   set_time_limit(5m)
   with_server(() => {
     add_pair_that_becomes_sure()
-    add_all([ann_wu, ann_wu])
+    add_contacts(admin(), [ann_wu, ann_wu])
     manager = admin().with_header("idempotency-key", "k")
     first = simulate(() => team.merge_sure(manager))
     merged = test_db.rows("select id from contact where merged_into is not null").size

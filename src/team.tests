@@ -41,6 +41,32 @@ pub fn add_contact(rep: TestClient, fields: Str, source: Str = "web_form") -> In
   rep.post("/contacts", "\{\"source\":\"{source}\",{fields}}").int_at("id")
 }
 
+pub fn add_contacts(rep: TestClient, book: [Str]) {
+  for fields in book { _ = add_contact(rep, fields) }
+}
+
+pub fn add_copies(rep: TestClient, count: Int, fields: Str) {
+  for _ in 0..count { _ = add_contact(rep, fields) }
+}
+
+// Adds `count` contacts named Pat to an empty book. Just one of them has opted out.
+pub fn add_pats(count: Int, opted_out_id: Int) {
+  for id in 1..=count {
+    _ = add_contact(admin(), "\"name\":\"Pat\",\"opted_out\":{id == opted_out_id}")
+  }
+}
+
+// Returns the contact's page.
+pub fn add_values(rep: TestClient, id: Int, fields: Str, source: Str = "web_form") -> Reply {
+  page = rep.post("/contacts/{id}/values", "\{\"source\":\"{source}\",{fields}}")
+  expect page.status() == 200
+  page
+}
+
+pub fn add_company(rep: TestClient, name: Str) -> Reply {
+  rep.post("/companies", json.object().text("name", name).finish())
+}
+
 pub fn merge(manager: TestClient, survivor: Int, duplicates: List<Int>) -> Reply {
   manager.post(
     "/contacts/{survivor}/merge",

@@ -3,7 +3,7 @@ import keys
 import random
 import tasks
 import server/scenarios { TestClient, anonymous, wait }
-import ./team { admin, hire, with_server }
+import ./team { admin, hire, race, with_server }
 
 with scenarios
 with Keys, keys.KeyChecks = team.server_keys()
@@ -225,14 +225,8 @@ test "a token that's asked for just as an ancestor is revoked doesn't outlast th
   with_accounts(() => {
     b = give_token(give_token(admin(), 2), 3)
     account = each(2, 3, 5)
-    replies = simulate(only: [], () => tasks.map_index(2, i => {
-      if i == 0 {
-        admin().delete("/accounts/2/token")
-      } else {
-        b.post("/accounts/{account}/token", "")
-      }
-    }))
-
+    replies =
+      race(() => admin().delete("/accounts/2/token"), () => b.post("/accounts/{account}/token", ""))
     expect replies[0].status() == 204 and replies[1].status() is 201 | 401
     if replies[1].status() == 201 {
       expect statuses([team.with_token("new", replies[1].text_at("token"))]) == [401]

@@ -1,7 +1,6 @@
 import keys
-import tasks
 import server/scenarios
-import ./team { add_contact, admin, hire, merge, with_server }
+import ./team { add_contact, admin, hire, merge, race, statuses_of, with_server }
 
 with scenarios
 with Keys, keys.KeyChecks = team.server_keys()
@@ -28,11 +27,8 @@ test "a deal that's added during a merge reaches the survivor" {
   with_server(() => {
     ann = hire("ann")
     team.add_copies(ann, 2, `"name":"Pat"`)
-    statuses = simulate(only: [], () => tasks.map_index(2, i => {
-      if i == 0 { merge(admin(), 1, [2]).status() } else { team.add_deal(ann, 2, "Pilot").status() }
-    }))
-
-    expect statuses == [200, 201] and ann.get("/contacts/1").int_at("deals.size") == 1
+    replies = race(() => merge(admin(), 1, [2]), () => team.add_deal(ann, 2, "Pilot"))
+    expect statuses_of(replies) == [200, 201] and ann.get("/contacts/1").int_at("deals.size") == 1
   })
 }
 

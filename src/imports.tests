@@ -1,8 +1,7 @@
 import keys
-import tasks
 import server/scenarios { Reply, anonymous, kill, start, wait }
 import server/test_db
-import ./team { admin, hire, import_rows, show_query, with_server }
+import ./team { admin, hire, import_rows, race, show_query, statuses_of, with_server }
 
 with scenarios
 with Keys, keys.KeyChecks = team.server_keys()
@@ -270,11 +269,9 @@ fn row_counts() -> List<Int> {
 test "a file that two reps send at once is saved once" {
   set_time_limit(5m)
   with_server(() => {
-    reps = [hire("ann"), hire("bob")]
-    added = simulate(only: [], () => tasks.map_index(2, i => {
-      import_rows(reps[i], two_badges).int_at("counts.added")
-    }))
-
+    (ann, bob) = (hire("ann"), hire("bob"))
+    replies = race(() => import_rows(ann, two_badges), () => import_rows(bob, two_badges))
+    added = replies.map(reply => reply.int_at("counts.added"))
     expect added.sorted() == [0, 2] and row_counts() == [2, 1, 5, 1, 1]
   })
 }
@@ -284,12 +281,8 @@ test "a yes reaches the survivor of a merge that it races with" {
   with_server(() => {
     add_earlier(`"name":"Ann","email":"a@x.org"`)
     add_earlier(`"name":"Annie"`)
-    statuses = simulate(only: [], () => tasks.map_index(2, i => {
-      reply = if i == 0 { import_rows(admin(), two_badges) } else { team.merge(admin(), 2, [1]) }
-      reply.status()
-    }))
-
-    expect statuses == [200, 200] and page(2).json_at("opted_out") == "true"
+    replies = race(() => import_rows(admin(), two_badges), () => team.merge(admin(), 2, [1]))
+    expect statuses_of(replies) == [200, 200] and page(2).json_at("opted_out") == "true"
     expect size_of("/contacts/2/notes") == 1
   })
 }

@@ -1,7 +1,6 @@
 import keys
-import tasks
 import server/scenarios
-import ./team { add_contact, admin, hire, people_ids, with_server }
+import ./team { add_contact, admin, hire, people_ids, race, statuses_of, with_server }
 
 with scenarios
 with Keys, keys.KeyChecks = team.server_keys()
@@ -23,12 +22,8 @@ test "an opt-out isn't lost if it's sent to a contact as it's merged away" {
   with_server(() => {
     ann = hire("ann")
     team.add_copies(ann, 2, `"name":"Pat"`)
-    statuses = tasks.map_index(2, i => {
-      if i == 0 { return team.merge(admin(), 1, [2]).status() }
-      ann.put("/contacts/2/opt-out", "").status()
-    })
-
-    expect statuses == [200, 204] and is_opted_out(1)
+    replies = race(() => team.merge(admin(), 1, [2]), () => ann.put("/contacts/2/opt-out", ""))
+    expect statuses_of(replies) == [200, 204] and is_opted_out(1)
   })
 }
 

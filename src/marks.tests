@@ -1,7 +1,6 @@
 import keys
-import tasks
 import server/scenarios
-import ./team { add_contact, admin, hire, merge, with_server }
+import ./team { add_contact, admin, hire, merge, race, statuses_of, with_server }
 
 with scenarios
 with Keys, keys.KeyChecks = team.server_keys()
@@ -55,22 +54,14 @@ test "a mark needs two people, and each is listed once" {
 test "when two different people are merged into a third at once, only one is" {
   with_contacts(3, () => {
     _ = team.mark_different(admin(), 1, 2)
-    statuses =
-      simulate(only: [], () => tasks.map_index(2, i => merge(admin(), 3, [1 + i]).status()))
-    expect statuses.sorted() == [200, 409] and survivor(1) != survivor(2)
+    replies = race(() => merge(admin(), 3, [1]), () => merge(admin(), 3, [2]))
+    expect statuses_of(replies).sorted() == [200, 409] and survivor(1) != survivor(2)
   })
 }
 
 test "when a mark races a merge, only one of them is saved" {
   with_contacts(2, () => {
-    statuses = simulate(only: [], () => tasks.map_index(2, i => {
-      if i == 0 {
-        merge(admin(), 1, [2]).status()
-      } else {
-        team.mark_different(admin(), 1, 2).status()
-      }
-    }))
-
-    expect statuses == if survivor(2) == 1 { [200, 409] } else { [409, 204] }
+    replies = race(() => merge(admin(), 1, [2]), () => team.mark_different(admin(), 1, 2))
+    expect statuses_of(replies) == if survivor(2) == 1 { [200, 409] } else { [409, 204] }
   })
 }

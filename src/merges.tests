@@ -1,8 +1,7 @@
 import keys
-import tasks
 import server/scenarios
 import server/test_db
-import ./team { add_contact, admin, hire, with_server }
+import ./team { add_contact, admin, hire, race, statuses_of, with_server }
 
 with scenarios
 with Keys, keys.KeyChecks = team.server_keys()
@@ -75,10 +74,10 @@ test "a merge is refused whole if it's a rep's, or names a missing or a merged c
 
 test "when two managers merge a pair in opposite directions, only one does" {
   with_server(() => {
-    managers = [admin(), hire("meg", "manager")]
+    meg = hire("meg", "manager")
     team.add_copies(admin(), 2, `"name":"Pat"`)
-    statuses = tasks.map_index(2, i => team.merge(managers[i], 1 + i, [2 - i]).status())
-    expect statuses.sorted() == [200, 409]
+    replies = race(() => team.merge(admin(), 1, [2]), () => team.merge(meg, 2, [1]))
+    expect statuses_of(replies).sorted() == [200, 409]
     expect admin().get("/contacts/1").body == admin().get("/contacts/2").body
   })
 }

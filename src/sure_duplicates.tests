@@ -1,8 +1,7 @@
 import keys
-import tasks
 import server/scenarios { Reply, anonymous, kill, start, wait }
 import server/test_db
-import ./team { add_contact, add_contacts, add_values, admin, hire, with_server }
+import ./team { add_contact, add_contacts, add_values, admin, hire, race, with_server }
 
 with scenarios
 with Keys, keys.KeyChecks = team.server_keys()
@@ -252,11 +251,6 @@ test "names only clash if they match, even when they aren't what links their peo
 fn survivors() -> Text {
   ids = test_db.rows("select id from contact").size
   List.filled_by(ids, at => "{admin().get("/contacts/{at + 1}").int_at("id")}").join(" ")
-}
-
-// Returns the replies to two calls that are made at once.
-fn race(first: concurrent fn() -> Reply, second: concurrent fn() -> Reply) -> List<Reply> {
-  simulate(only: [], () => tasks.map_index(2, i => if i == 0 { first() } else { second() }))
 }
 
 test "when two managers merge the sure duplicates at once, each merge is in one reply" {

@@ -1,6 +1,7 @@
 // Helpers for the tests that run the real server beside an empty database.
 import json { Json }
 import keys { FakeKeys }
+import tasks
 import server/db { Schema }
 import server/scenarios { Reply, TestClient, as_user }
 import server/test_db
@@ -123,3 +124,13 @@ data Identified is Json { id: Int }
 pub fn people_ids(query: Str) -> List<Int> {
   read_all<Identified>(admin(), "/contacts", query, limit: 1).map(person => person.id)
 }
+
+// ## Races
+
+// Returns the replies to two calls that are made at once. The test runs again for other orders of
+// their steps.
+pub fn race(first: concurrent fn() -> Reply, second: concurrent fn() -> Reply) -> List<Reply> {
+  simulate(only: [], () => tasks.map_index(2, i => if i == 0 { first() } else { second() }))
+}
+
+pub fn statuses_of(replies: [Reply]) -> List<Int> { replies.map(reply => reply.status()) }

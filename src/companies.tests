@@ -5,7 +5,7 @@ import ./team { hire, with_server }
 with scenarios
 with Keys, keys.KeyChecks = team.server_keys()
 
-test "a company that one rep adds is found by another" {
+test "a company that one rep adds is seen by another" {
   with_server(() => {
     (ann, bo) = (hire("ann"), hire("bo"))
     expect team.add_company(ann, "Acme").status() == 201
@@ -13,17 +13,5 @@ test "a company that one rep adds is found by another" {
     expect bo.get("/companies/1").body == `{"id":1,"name":"Acme"}`
     expect bo.get("/companies/3").status() == 404
     expect bo.get("/companies").int_at("items.size") == 2
-    expect bo.get("/companies?search=CM").json_at("items") == `[{"id":1,"name":"Acme"}]`
-    expect bo.get("/companies?search=%25").json_at("items") == `[{"id":2,"name":"100% Wool"}]`
-  })
-}
-
-test "a search of companies ignores accents" {
-  with_server(() => {
-    ann = hire("ann")
-    for name in ["Société Générale", "Acme"] { _ = team.add_company(ann, name) }
-
-    expect ann.get("/companies?search=societe").json_at("items")
-      == `[{"id":1,"name":"Société Générale"}]`
   })
 }

@@ -5,7 +5,7 @@ import ./team { admin, hire, ids_on, with_server }
 with scenarios
 with Keys, keys.KeyChecks = team.server_keys()
 
-test "the list has each person once, and finds them by any of their values" {
+test "the list has each person once, whether it's filtered or paged" {
   with_server(() => {
     ann = hire("ann")
     _ = team.add_contact(ann, `"name":"Patricia Lee","opted_out":true`)
@@ -14,29 +14,11 @@ test "the list has each person once, and finds them by any of their values" {
     _ = team.merge(admin(), 3, [1])
 
     expect ids_on(admin().get("/contacts")) == [2, 3]
-    expect ids_on(admin().get("/contacts?search=patricia")) == [3]
-      and ids_on(admin().get("/contacts?search=ACME")) == [2]
-    expect ids_on(admin().get("/contacts?search=_")).is_empty()
     expect ids_on(admin().get("/contacts?opted_out=false")) == [2]
       and ids_on(admin().get("/contacts?opted_out=true")) == [3]
     expect ann.get("/contacts?opted_out=").status() == 400
 
     rest = ann.get("/contacts?after={ann.get("/contacts?limit=1").text_at("next")}")
     expect rest.int_at("items.size") == 1 and rest.text_at("items.0.name.text") == "Pat Lee"
-  })
-}
-
-test "a search ignores accents, whether or not they were typed as separate characters" {
-  with_server(() => {
-    for name in ["José Núñez", "Jose\u{301} Ruiz", "Jose Diaz"] {
-      _ = team.add_contact(admin(), "\"name\":\"{name}\"")
-    }
-
-    for word in ["jose", "JOSÉ", "jose\u{301}"] {
-      expect ids_on(admin().get("/contacts?search={word.percent_encode()}")) == [1, 2, 3]
-    }
-
-    expect ids_on(admin().get("/contacts?search=nunez")) == [1]
-      and ids_on(admin().get("/contacts?search=se+nu")) == [1]
   })
 }

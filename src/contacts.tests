@@ -7,6 +7,8 @@ import ./team { hire, with_server }
 with scenarios
 with Keys, keys.KeyChecks = team.server_keys()
 
+// ## Adding a contact
+
 test "a contact's page shows each field with its source" {
   with_server(() => {
     (ann, bo) = (hire("ann"), hire("bo"))
@@ -96,6 +98,8 @@ test "a retry doesn't add a contact twice, even if a reply is lost" {
   })
 }
 
+// ## Adding and removing values
+
 test "a later import doesn't replace a confirmed value, and a later call does" {
   with_server(() => {
     ann = hire("ann")
@@ -132,6 +136,8 @@ test "a contact whose only value was removed still has a page" {
     expect ann.get("/contacts/1").json_at("name") == "null"
   })
 }
+
+// ## Long histories
 
 type Day = Int where 1 <= it <= 9
 data Run { day: Day, is_confirmed: Bool, is_title: Bool, is_long: Bool }

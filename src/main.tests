@@ -2,7 +2,7 @@
 import keys
 import server/access_test { Customer }
 import server/request_search
-import server/scenarios { TestClient, anonymous, checkpoint, kill, start }
+import server/scenarios { TestClient, anonymous, checkpoint, start }
 import server/test_db
 import server/two_worlds
 import ./team { add_contact, admin, hire, merge, with_server }
@@ -29,30 +29,6 @@ test "a bad setting stops the server from starting, and its message names the se
     since = checkpoint()
     start(["PHONE_COUNTRY_CODE={country}"])
     expect since.exit_codes() == [2] and since.was_logged(named)
-  })
-}
-
-// ## Failures
-
-test "a merge is saved whole or not at all, whatever fails" {
-  set_time_limit(5m)
-  with_server(() => {
-    team.add_pats(3, opted_out_id: 3)
-    for id in 1..=3 {
-      _ = team.add_deal(admin(), id, "Pilot")
-      _ = team.add_note(admin(), id, "Call back")
-    }
-
-    manager = admin().with_header("idempotency-key", "k")
-    first = simulate(() => merge(manager, 1, [2, 3]))
-    merged = test_db.rows("select id from contact where merged_into is not null").size
-    expect merged == 2 or (merged == 0 and first.end is not :status(200))
-
-    kill()
-    start([])
-    page = merge(manager, 1, [2, 3])
-    expect page.int_at("deals.size") == 3 and page.json_at("opted_out") == "true"
-    expect admin().get("/contacts/1/notes").int_at("items.size") == 3
   })
 }
 

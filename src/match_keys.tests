@@ -1,3 +1,9 @@
+test "any text can be given, and no key is empty" (text: Text, home: CountryCode) {
+  expect of_name(text) != "" and of_email(text) != "" and of_phone(text, home) != ""
+}
+
+// ## Names
+
 test "one name is known however it's typed" {
   name = each(
     "José O'Brien",
@@ -11,6 +17,14 @@ test "one name is known however it's typed" {
 
 test "a hyphen is a space, and ß is ss" {
   expect of_name("Anne-Marie Strauß") == of_name("anne marie STRAUSS")
+}
+
+test "an accent that's typed for an apostrophe joins as one does" {
+  expect of_name(each("Pat O´Brien", "Pat O`Brien")) == of_name("Pat O'Brien")
+}
+
+test "every mark that's typed for an apostrophe joins its two sides" {
+  for mark in "'’‘ʼʻ′´`＇\u{ff40}".chars { expect of_name("Pat O{mark}Brien") == "obrien pat" }
 }
 
 test "different names stay different" {
@@ -34,6 +48,44 @@ test "a middle initial is ignored in any alphabet" {
     ("דוד א. כהן", "דוד כהן"),
   )
   expect of_name(full) is some(key) and of_name(short) == key
+}
+
+test "an initial that's spelled out as two letters, or is in another script, is still ignored" {
+  (full, short) = each(
+    ("Anna Æ. Berg", "Anna Berg"),
+    ("ნინო გ. ბერიძე", "ნინო ბერიძე"),
+    ("राम क. शर्मा", "राम शर्मा"),
+  )
+  expect of_name(full) is some(key) and of_name(short) == key
+}
+
+const alphabets: List<unicode.Script> = [
+  :latin,
+  :greek,
+  :cyrillic,
+  :armenian,
+  :georgian,
+  :hebrew,
+  :arabic,
+  :devanagari,
+  :bengali,
+  :tamil,
+  :thai,
+  :ethiopic,
+  :cherokee,
+  :coptic,
+]
+
+test "every letter of an alphabet is an initial, and no Chinese, Japanese or Korean character is" {
+  for code in 0..0x3_0000 {
+    c = Char.of(u32(code)) else continue
+    if not unicode.is_letter(c) or unicode.is_default_ignorable(c) { continue }
+    if unicode.nfkc("{c}").char_count() > 1 { continue }  // It stands for several, as ﬁ does.
+    if alphabets.has(unicode.script(c)) { expect of_name("Anna {c}. Berg") == "anna berg" }
+    if unicode.script(c) is :han | :hiragana | :katakana | :hangul {
+      expect of_name("Anna {c} Berg") != "anna berg"
+    }
+  }
 }
 
 // Each letter's key, and then other ways to type it.
@@ -97,6 +149,8 @@ test "a name's honorific and initials are read however they're typed" {
 
 test "a name with no words has no key" { expect of_name(each("?", "-- --", "Mr.")) is none }
 
+// ## Emails
+
 test "one address is known however it's typed" {
   expect of_email(each("Ann.Lee@Acme.com", " ann.lee+expo@acme.com\n")) == "ann.lee@acme.com"
   expect of_email(each("Ann.Lee@gmail.com", "annlee+a+b@googlemail.com")) == "annlee@gmail.com"
@@ -150,6 +204,8 @@ test "anywhere in an address, a letter of any script is fine, and punctuation or
     }
   }
 }
+
+// ## Phones
 
 test "one North American number is known however it's typed" {
   phone = each(
@@ -239,54 +295,4 @@ test "an extension tells colleagues apart" {
 
 test "what isn't a phone number has no key" {
   expect of_phone(each("", "n/a", "1234", "x12345", "call 415 555 0100"), home: 1) is none
-}
-
-test "any text can be given, and no key is empty" (text: Text, home: CountryCode) {
-  expect of_name(text) != "" and of_email(text) != "" and of_phone(text, home) != ""
-}
-
-test "an initial that's spelled out as two letters, or is in another script, is still ignored" {
-  (full, short) = each(
-    ("Anna Æ. Berg", "Anna Berg"),
-    ("ნინო გ. ბერიძე", "ნინო ბერიძე"),
-    ("राम क. शर्मा", "राम शर्मा"),
-  )
-  expect of_name(full) is some(key) and of_name(short) == key
-}
-
-test "an accent that's typed for an apostrophe joins as one does" {
-  expect of_name(each("Pat O´Brien", "Pat O`Brien")) == of_name("Pat O'Brien")
-}
-
-const alphabets: List<unicode.Script> = [
-  :latin,
-  :greek,
-  :cyrillic,
-  :armenian,
-  :georgian,
-  :hebrew,
-  :arabic,
-  :devanagari,
-  :bengali,
-  :tamil,
-  :thai,
-  :ethiopic,
-  :cherokee,
-  :coptic,
-]
-
-test "every letter of an alphabet is an initial, and no Chinese, Japanese or Korean character is" {
-  for code in 0..0x3_0000 {
-    c = Char.of(u32(code)) else continue
-    if not unicode.is_letter(c) or unicode.is_default_ignorable(c) { continue }
-    if unicode.nfkc("{c}").char_count() > 1 { continue }  // It stands for several, as ﬁ does.
-    if alphabets.has(unicode.script(c)) { expect of_name("Anna {c}. Berg") == "anna berg" }
-    if unicode.script(c) is :han | :hiragana | :katakana | :hangul {
-      expect of_name("Anna {c} Berg") != "anna berg"
-    }
-  }
-}
-
-test "every mark that's typed for an apostrophe joins its two sides" {
-  for mark in "'’‘ʼʻ′´`＇\u{ff40}".chars { expect of_name("Pat O{mark}Brien") == "obrien pat" }
 }

@@ -1,5 +1,5 @@
 import keys
-import server/scenarios
+import server/scenarios { kill, start }
 import server/test_db
 import ./team { add_contact, admin, hire, race, statuses_of, with_server }
 
@@ -72,6 +72,8 @@ test "a merge is refused whole if it's a rep's, or names a missing or a merged c
   })
 }
 
+// ## Races and failures
+
 test "when two managers merge a pair in opposite directions, only one does" {
   with_server(() => {
     meg = hire("meg", "manager")
@@ -79,5 +81,27 @@ test "when two managers merge a pair in opposite directions, only one does" {
     replies = race(() => team.merge(admin(), 1, [2]), () => team.merge(meg, 2, [1]))
     expect statuses_of(replies).sorted() == [200, 409]
     expect admin().get("/contacts/1").body == admin().get("/contacts/2").body
+  })
+}
+
+test "a merge is saved whole or not at all, whatever fails" {
+  set_time_limit(5m)
+  with_server(() => {
+    team.add_pats(3, opted_out_id: 3)
+    for id in 1..=3 {
+      _ = team.add_deal(admin(), id, "Pilot")
+      _ = team.add_note(admin(), id, "Call back")
+    }
+
+    manager = admin().with_header("idempotency-key", "k")
+    first = simulate(() => team.merge(manager, 1, [2, 3]))
+    merged = test_db.rows("select id from contact where merged_into is not null").size
+    expect merged == 2 or (merged == 0 and first.end is not :status(200))
+
+    kill()
+    start([])
+    page = team.merge(manager, 1, [2, 3])
+    expect page.int_at("deals.size") == 3 and page.json_at("opted_out") == "true"
+    expect admin().get("/contacts/1/notes").int_at("items.size") == 3
   })
 }

@@ -1,4 +1,3 @@
-// Both searches, on the same texts.
 import json
 import keys
 import random { Rng }
@@ -8,6 +7,66 @@ import ./team { admin, ids_on, with_server }
 
 with scenarios
 with Keys, keys.KeyChecks = team.server_keys()
+
+// ## What each search looks at
+
+fn contacts_found(encoded: Str) -> List<Int> { ids_on(admin().get("/contacts?search={encoded}")) }
+
+test "a search of contacts finds a person once, by any of their values" {
+  with_server(() => {
+    ann = team.hire("ann")
+    _ = team.add_contact(ann, `"name":"Patricia Lee","opted_out":true`)
+    _ = team.add_contact(ann, `"name":"Al Diaz","email":"al@acme.com"`)
+    _ = team.add_contact(ann, `"name":"Pat Lee"`, "phone_call")
+    _ = team.merge(admin(), 3, [1])
+    expect contacts_found("patricia") == [3] and contacts_found("lee") == [3]
+    expect contacts_found("ACME") == [2] and contacts_found("_").is_empty()
+  })
+}
+
+test "a search of contacts looks at a title and not a company, and an accent alone finds anyone" {
+  with_server(() => {
+    _ = team.add_company(admin(), "Globex")
+    _ = team.add_contact(admin(), `"name":"Pat Lee","title":"Buyer","company_id":1`)
+    expect contacts_found("buyer") == [1] and contacts_found("globex").is_empty()
+    expect contacts_found("\u{301}".percent_encode()) == [1]
+  })
+}
+
+test "a search of companies finds any part of a name" {
+  with_server(() => {
+    (ann, bo) = (team.hire("ann"), team.hire("bo"))
+    for name in ["Acme", "100% Wool"] { _ = team.add_company(ann, name) }
+    expect bo.get("/companies?search=CM").json_at("items") == `[{"id":1,"name":"Acme"}]`
+    expect bo.get("/companies?search=%25").json_at("items") == `[{"id":2,"name":"100% Wool"}]`
+  })
+}
+
+test "a search of contacts ignores accents, whether or not they were typed as separate characters" {
+  with_server(() => {
+    for name in ["José Núñez", "Jose\u{301} Ruiz", "Jose Diaz"] {
+      _ = team.add_contact(admin(), "\"name\":\"{name}\"")
+    }
+
+    for word in ["jose", "JOSÉ", "jose\u{301}"] {
+      expect contacts_found(word.percent_encode()) == [1, 2, 3]
+    }
+
+    expect contacts_found("nunez") == [1] and contacts_found("se+nu") == [1]
+  })
+}
+
+test "a search of companies ignores accents" {
+  with_server(() => {
+    ann = team.hire("ann")
+    for name in ["Société Générale", "Acme"] { _ = team.add_company(ann, name) }
+
+    expect ann.get("/companies?search=societe").json_at("items")
+      == `[{"id":1,"name":"Société Générale"}]`
+  })
+}
+
+// ## Both searches, on the same texts
 
 // Adds a contact and a company with this name, and so they have the same id.
 fn add_both(name: Str) {
@@ -20,16 +79,6 @@ fn expect_found(search: Str, ids: [Int]) {
   for path in ["/contacts", "/companies"] {
     expect ids_on(admin().get("{path}?search={search.percent_encode()}")) == ids
   }
-}
-
-test "a search of contacts looks at a title and not a company, and an accent alone finds anyone" {
-  with_server(() => {
-    _ = team.add_company(admin(), "Globex")
-    _ = team.add_contact(admin(), `"name":"Pat Lee","title":"Buyer","company_id":1`)
-    for (search, count) in [("buyer", 1), ("globex", 0), ("\u{301}", 1)] {
-      expect admin().get("/contacts?search={search.percent_encode()}").int_at("items.size") == count
-    }
-  })
 }
 
 // Each row has ways to write one character. The last few mean something in a pattern.
@@ -92,6 +141,34 @@ test "every accented Latin, Greek and Cyrillic letter matches its parts, and its
   })
 }
 
+test "each ASCII character in a search stands for itself" {
+  marks = List.filled_by(127, code => Char(u8(code + 1))).filter(c => not unicode.is_letter(c))
+  with_server(() => {
+    for mark in marks { add_both("a{mark}b") }
+    for at, mark in marks { expect_found("a{mark}b", [at + 1]) }
+  })
+}
+
+test "a Turkish name is found in capitals or without them, and its company is added once" {
+  with_server(() => {
+    for name in ["Ayşe Yılmaz", "MEHMET YILDIZ"] { add_both(name) }
+    for search in ["YILMAZ", "yilmaz"] { expect_found(search, [1]) }
+    expect_found("Yıldız", [2])
+
+    file = "email,company / a@x.org,Yapı Kredi / b@x.org,YAPI KREDİ"
+    expect team.import_rows(admin(), file).int_at("counts.added") == 2
+    expect admin().get("/companies").int_at("items.size") == 3
+    expect admin().get("/companies?search=yapi").json_at("items")
+      == `[{"id":3,"name":"Yapı Kredi"}]`
+
+    // This time the company is one that's already saved.
+    _ = team.import_rows(admin(), "email,company / c@x.org,yapi kredi")
+    expect admin().get("/contacts/5").int_at("company.company_id") == 3
+  })
+}
+
+// ## Patterns and plain texts, without a server
+
 test "every letter is the same as its capital and its small letter, to a search and to an import" {
   letters =
     chars_where(c => unicode.is_letter(c) and unicode.upper_char(c) != unicode.lower_char(c))
@@ -102,14 +179,6 @@ test "every letter is the same as its capital and its small letter, to a search 
       expect pattern("{letter}").contains("{other}") and pattern("{other}").contains("{letter}")
     }
   }
-}
-
-test "each ASCII character in a search stands for itself" {
-  marks = List.filled_by(127, code => Char(u8(code + 1))).filter(c => not unicode.is_letter(c))
-  with_server(() => {
-    for mark in marks { add_both("a{mark}b") }
-    for at, mark in marks { expect_found("a{mark}b", [at + 1]) }
-  })
 }
 
 test "no character is left out of its own plain form's class" {
@@ -133,22 +202,4 @@ test "two spellings have one plain text just when a search takes them for the sa
     c = Char(u8(code))
     expect plain_text("{c}") == "{plain_form(c)}"
   }
-}
-
-test "a Turkish name is found in capitals or without them, and its company is added once" {
-  with_server(() => {
-    for name in ["Ayşe Yılmaz", "MEHMET YILDIZ"] { add_both(name) }
-    for search in ["YILMAZ", "yilmaz"] { expect_found(search, [1]) }
-    expect_found("Yıldız", [2])
-
-    file = "email,company / a@x.org,Yapı Kredi / b@x.org,YAPI KREDİ"
-    expect team.import_rows(admin(), file).int_at("counts.added") == 2
-    expect admin().get("/companies").int_at("items.size") == 3
-    expect admin().get("/companies?search=yapi").json_at("items")
-      == `[{"id":3,"name":"Yapı Kredi"}]`
-
-    // This time the company is one that's already saved.
-    _ = team.import_rows(admin(), "email,company / c@x.org,yapi kredi")
-    expect admin().get("/contacts/5").int_at("company.company_id") == 3
-  })
 }

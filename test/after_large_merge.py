@@ -4,7 +4,7 @@ import os
 import time
 from concurrent.futures import ThreadPoolExecutor
 
-from servers import add_contact, call, expect_quick, run, sql, start, stop
+from servers import add_contact, call, expect_quick, insert_values, run, sql, start, stop
 
 # slow/after_large_merge.sh sets these.
 GROUP_SIZE = int(os.environ.get("GROUP_SIZE", 5_000))
@@ -18,18 +18,20 @@ TEST_USER = {"source": "web_form", "name": "Test User", "email": "test@example.c
 def expect_all_quick(survivor):
     for path in ["/contacts?opted_out=false", "/contacts", f"/contacts/{survivor}"]:
         expect_quick("GET", path, tries=12, seconds=2)
-    expect_quick("POST", "/contacts", TEST_USER, tries=12, seconds=2)
+    expect_quick("POST", "/contacts", TEST_USER, status=201, tries=12, seconds=2)
 
 
 def test_users():
     """One person was added over and over, and one in 50 of the others has opted out."""
     with ThreadPoolExecutor(2) as callers:
         list(callers.map(lambda _: add_contact(**TEST_USER), range(POSTED)))
+    values = """
+        select copies.id, field, text, match_key, collected_at
+        from copies, field_value where contact_id = (select min(id) from contact) order by 1
+        """
     sql(f"""
         with copies as (insert into contact select from generate_series({POSTED + 1}, {GROUP_SIZE}) returning id)
-        insert into field_value (contact_id, field, text, match_key, source, trust, collected_at, added_by)
-          select copies.id, field, text, match_key, source, trust, collected_at, added_by
-          from copies, field_value where contact_id = (select min(id) from contact) order by 1
+        {insert_values(values, collected_at="given.collected_at")}
         """)
     for first in range(GROUP_SIZE, BOOK_SIZE, 5_000):
         rows = "".join(f"Pat Lee{n},p{n}@x.org,{n % 50 == 0}\n" for n in range(first, first + 5_000))

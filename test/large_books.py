@@ -1,6 +1,6 @@
 #!/usr/bin/env python3
 """Runs the built server on books that are large in one way."""
-from servers import call, expect_quick, run, sql
+from servers import call, expect_quick, insert_values, run, sql
 
 
 def many_held():
@@ -8,13 +8,15 @@ def many_held():
     first, last = 30_000, 69_999
     # The first 10,000 opt out, and the next 10,000 have their addresses. The rest share one address,
     # and the last of those has opted out.
+    emails = f"""
+        select n, 'email', address, address from (
+          select n, case when n < {first} + 20000 then n % 10000 else -1 end || '@expo.com' as address
+          from generate_series({first}, {last}) n) badges
+        """
     sql(f"""
         insert into contact (id, opted_out)
           select n, n < {first} + 10000 or n = {last} from generate_series({first}, {last}) n;
-        insert into field_value (contact_id, field, text, match_key, source, trust, collected_at, added_by)
-          select n, 'email', address, address, 'trade_show', 'imported', now(), 1 from (
-            select n, case when n < {first} + 20000 then n % 10000 else -1 end || '@expo.com' as address
-            from generate_series({first}, {last}) n) badges;
+        {insert_values(emails)};
         insert into contact (id) values ({last + 1});
         analyze contact, field_value;
         """)
@@ -28,12 +30,12 @@ def many_held():
 def held_by_a_large_merge():
     """Each of a long run of people has another of the addresses of one merged person, who has opted out."""
     first, size = 100_000, 20_000
+    address = f"id % {size} || '@fair.com'"
+    emails = f"select id, 'email', {address}, {address} from contact where id >= {first}"
     sql(f"""
         insert into contact (id, opted_out)
           select n, n = {first + size - 1} from generate_series({first}, {first + 2 * size - 1}) n;
-        insert into field_value (contact_id, field, text, match_key, source, trust, collected_at, added_by)
-          select id, 'email', id % {size} || '@fair.com', id % {size} || '@fair.com', 'other', 'imported', now(), 1
-          from contact where id >= {first};
+        {insert_values(emails)};
         analyze contact, field_value;
         """)
     for start in range(first + 1, first + size, 9_000):

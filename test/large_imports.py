@@ -1,21 +1,12 @@
 #!/usr/bin/env python3
 """Sends the largest imports to two copies of the built server, and races them."""
 import os
-import time
 from concurrent.futures import ThreadPoolExecutor
 
-from servers import PORTS, add_contact, call, run, send, sql
+from servers import PORTS, add_contact, run, send, sql, timed
 
 BOOK_SIZE = int(os.environ.get("BOOK_SIZE", 15_000))  # slow/large_imports.sh sets it.
 PATH = "/imports?source=trade_show&collected_at=2026-06-01T00:00:00Z"
-
-
-def timed(method, path, body=None, port=None):
-    started = time.monotonic()
-    status, reply = send(method, path, body, port)
-    print(f"  {method} {path[:26]}: {time.monotonic() - started:.1f} s", flush=True)
-    assert status == 200, (status, reply)
-    return reply
 
 
 def counts(file, port=None):

@@ -2,10 +2,9 @@
 """Merges the sure duplicates of large books, on two copies of the built server."""
 import itertools
 import os
-import time
 from concurrent.futures import ThreadPoolExecutor
 
-from servers import PORTS, add_contact, call, run, send, sql
+from servers import PORTS, add_contact, call, insert_values, run, sql, timed
 
 BOOK_SIZE = int(os.environ.get("BOOK_SIZE", 20_000))  # slow/large_merges.sh sets it.
 new_ids = itertools.count(1)
@@ -21,17 +20,13 @@ def add_people(people):
         create temporary table sent (contact_id bigint, field text, text text);
         copy sent from stdin;\n{"".join(rows)}\\.
         insert into contact (id) select distinct contact_id from sent order by 1;
-        insert into field_value (contact_id, field, text, match_key, source, trust, collected_at, added_by)
-          select contact_id, field, text, text, 'web_form', 'imported', now(), 1 from sent;
+        {insert_values("select contact_id, field, text, text from sent")};
         """)
     return ids
 
 
 def merge_sure(preview=False, port=None):
-    started = time.monotonic()
-    status, reply = send("POST", "/duplicates/merge", {"preview": preview}, port)
-    print(f"  preview={preview}: {time.monotonic() - started:.1f} s", flush=True)
-    assert status == 200, (status, reply)
+    reply = timed("POST", "/duplicates/merge", {"preview": preview}, port)
     return [[merge["survivor_id"], *merge["duplicate_ids"]] for merge in reply["merges"]]
 
 

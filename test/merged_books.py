@@ -2,7 +2,7 @@
 """Times every list and page in a book that's mostly one merged person, however Postgres plans them."""
 import os
 
-from servers import call, expect_quick, run, sql, start, stop
+from servers import call, expect_quick, insert_values, run, sql, start, stop
 
 # slow/merged_books.sh tries other books. OPTED_OUT is a condition on a contact's number.
 GROUP_SIZE = int(os.environ.get("GROUP_SIZE", 20_000))
@@ -19,18 +19,21 @@ def expect_all_quick():
               for part in ["", "/values", "/notes", "/duplicates", "/different-from"]]
     for path in paths:
         expect_quick("GET", path, tries=7, seconds=3)
-    expect_quick("POST", "/contacts", {"source": "web_form", "email": "test@example.com"}, tries=7, seconds=3)
+    contact = {"source": "web_form", "email": "test@example.com"}
+    expect_quick("POST", "/contacts", contact, status=201, tries=7, seconds=3)
 
 
 def merge():
+    values = f"""
+        select id, field, text, text from contact, lateral (values
+          ('name', case when id <= {GROUP_SIZE} then 'test user' else 'lee' || id || ' pat' end),
+          ('email', case when id <= {GROUP_SIZE} then 'test@example.com' else id || '@x.org' end)
+        ) typed (field, text)
+        """
     sql(f"""
         alter table contact set (autovacuum_enabled = false);
         insert into contact (opted_out) select {OPTED_OUT} from generate_series(1, {BOOK_SIZE}) n;
-        insert into field_value (contact_id, field, text, match_key, source, trust, collected_at, added_by)
-          select id, field, text, text, 'web_form', 'imported', now(), 1 from contact, lateral (values
-            ('name', case when id <= {GROUP_SIZE} then 'test user' else 'lee' || id || ' pat' end),
-            ('email', case when id <= {GROUP_SIZE} then 'test@example.com' else id || '@x.org' end)
-          ) typed (field, text);
+        {insert_values(values)};
         insert into deal (contact_id, title, amount_cents, stage, added_by, added_at)
           select id, 'Pilot', 1, 'open', 1, now() from contact where id % 10 = 0;
         insert into note (contact_id, text, added_by, added_at)

@@ -1,5 +1,6 @@
 """What the scripts share: two copies of the built server on one database, and ways to call them."""
 import json
+import math
 import os
 import random
 import subprocess
@@ -36,15 +37,23 @@ def call(method, path, body=None):
     return reply
 
 
-def expect_quick(method, path, body=None, *, tries, seconds):
-    """Postgres may plan a statement differently once a connection has sent it five times."""
+def timed(method, path, body=None, port=None, *, status=200, tries=1, seconds=math.inf):
+    """Prints how long the request takes, which has to be under `seconds`. Returns the last reply."""
     times = []
     for _ in range(tries):
         started = time.monotonic()
-        status, _ = send(method, path, body, PORTS[0])
+        actual, reply = send(method, path, body, port)
         times.append(time.monotonic() - started)
-        assert status < 300 and times[-1] < seconds, (method, path, status, times)
-    print(f"  {method} {path}: {min(times):.2f} to {max(times):.2f} s", flush=True)
+        assert actual == status, (method, path, actual, reply)
+        assert times[-1] < seconds, (method, path, times)
+    spread = f"{min(times):.2f} to " if tries > 1 else ""
+    print(f"  {method} {path[:40]}: {spread}{max(times):.2f} s", flush=True)
+    return reply
+
+
+def expect_quick(method, path, body=None, **limits):
+    """Keeps to one copy, since Postgres may change its plan after a connection's fifth try."""
+    timed(method, path, body, PORTS[0], **limits)
 
 
 def wait_until_up(port):
@@ -67,6 +76,18 @@ def add_manager():
 def sql(statements):
     subprocess.run(["psql", "-qv", "ON_ERROR_STOP=1", os.environ["DATABASE_URL"]],
                    input=statements, text=True, check=True)
+
+
+def insert_values(rows, collected_at="now()"):
+    """Returns a statement for `sql`.
+
+    `rows` is a query for a contact's id, a field, a text and a key. `collected_at` may use any later columns.
+    """
+    return f"""
+        insert into field_value (contact_id, field, text, match_key, source, trust, collected_at, added_by)
+          select contact_id, field, text, match_key, 'web_form', 'imported', {collected_at}, 1
+          from ({rows}) given (contact_id, field, text, match_key)
+        """
 
 
 def start():

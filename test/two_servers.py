@@ -4,7 +4,7 @@ import random
 import time
 from concurrent.futures import ThreadPoolExecutor
 
-from servers import PORTS, add_contact, add_manager, call, run, send, sql
+from servers import PORTS, add_contact, add_manager, call, insert_values, run, send, sql
 
 
 def race():
@@ -95,11 +95,10 @@ def slow_suggestions():
 def largest_merge():
     """Merges as many contacts as a request can name, each with a value and a deal."""
     first, last = 10_000, 20_899
+    names = f"select id, 'name', 'Al Diaz', 'al diaz' from contact where id >= {first}"
     sql(f"""
         insert into contact (id, opted_out) select n, n = {last} from generate_series({first}, {last}) n;
-        insert into field_value (contact_id, field, text, match_key, source, trust, collected_at, added_by)
-          select id, 'name', 'Al Diaz', 'al diaz', 'web_form', 'imported', now(), 1
-          from contact where id >= {first};
+        {insert_values(names)};
         insert into deal (contact_id, title, amount_cents, stage, added_by, added_at)
           select id, repeat('t', 300), 1, 'open', 1, now() from contact where id >= {first};
         analyze;
@@ -118,10 +117,9 @@ def largest_merge():
 def long_history():
     """However much piles up on one person, the lists that everyone shares go on working."""
     busy, quiet = add_contact(name="Bo Busy"), add_contact(name="Cy Quiet")
+    titles = f"select {busy}, 'title', rpad(n::text, 300), null, n from generate_series(1, 400000) n"
     sql(f"""
-        insert into field_value (contact_id, field, text, source, trust, collected_at, added_by)
-          select {busy}, 'title', rpad(n::text, 300), 'web_form', 'imported', now() - n * interval '1s', 1
-          from generate_series(1, 400000) n;
+        {insert_values(titles, collected_at="now() - n * interval '1s'")};
         insert into deal (contact_id, title, amount_cents, stage, added_by, added_at)
           select {busy}, repeat('t', 300), 1, 'open', 1, now() from generate_series(1, 200000);
         insert into note (contact_id, text, added_by, added_at)

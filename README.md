@@ -142,11 +142,11 @@ A merge only points the duplicates' rows at the survivor. Values, deals, notes, 
 - That a rep can't remove an opted-out person's email.
 - That searches ignore case and accents, on drawn spellings, on every letter that has a capital, and on every accented Latin, Greek and Cyrillic letter below U+2000.
 - That tokens sign in the right people and end when they or an ancestor are revoked, that no reply tells an outsider of a contact, that a misspelled parameter is refused, and that no run of generated requests gets a 500.
-- That a merge is whole under crashes, lost replies and races. test/two_servers.py races two real copies, and merges 10,900 contacts at once.
-- That the sure duplicates are the ones that the suggestions show, and that saving a list of merges does just those. The model covers calls, previews and names that clash. They're also tested under crashes, lost replies and races with marks and other merges. test/large_merges.py races two real copies, and slow/large_merges.sh does so in a book of 200,000.
+- That a merge is whole under crashes, lost replies and races. test/races.py races two real copies, and test/largest_contacts.py merges 10,900 contacts at once.
+- That the sure duplicates are the ones that the suggestions show, and that saving a list of merges does just those. The model covers calls, previews and names that clash. They're also tested under crashes, lost replies and races with marks and other merges. test/many_sure_duplicates.py races two real copies, and slow/full_size.sh does so in a book of 200,000.
 - That an import reads its file, and gives the outcomes and values, as described above, and that it merges nobody and opts nobody back in. The model covers imports, previews and repeats.
-- That an import is whole under crashes and lost replies, and that a repeat changes nothing more, even at the same moment. test/large_imports.py races two real copies with the largest files, and slow/large_imports.sh does so in a book of 200,000.
-- That lists, pages and adding a contact stay quick after a large merge, before and after Postgres has noticed it. test/after_large_merge.py and test/merged_books.py time them with up to 20,000 contacts merged into one. Their namesakes in slow/ do so in a book of 200,000, and with up to 50,000 merged.
+- That an import is whole under crashes and lost replies, and that a repeat changes nothing more, even at the same moment. test/large_imports.py races two real copies with the largest files, and slow/full_size.sh does so in a book of 200,000.
+- That lists, pages and adding a contact stay quick after a large merge, before and after Postgres has noticed it. test/contacts_quick_after_merge.py and test/every_list_quick_after_merge.py time them with up to 20,000 contacts merged into one. slow/full_size.sh does so in a book of 200,000, and with up to 50,000 merged.
 - That the shared lists work when one person has 400,000 values or 30,000 people in a row are held, and that slow lists of suggestions don't hold up an opt-out.
 
 **Measured by hand,** with 200,000 contacts: a start or a merge of 9,000 takes about 2 s, and a search 0.2 s. A page or a merge of two takes under 10 ms, but took 50 to 70 ms once two people had 200,000 deals each. `GET /duplicates` takes 5 to 8 s if it has to look through the whole book, and gives 504 at 30 s. Only four of those run at once on a copy. A person with 400,000 values makes their page of the list take about 1 s, and with 8 million their own page takes 11 s. One person's page takes 4 s with a million deals that have the longest titles. A search of 300 characters takes 3 s. The mailing list took 15 to 20 s to pass over 100,000 people in a row who were held by one address. An import of 5,000 rows takes 2 to 4 s, or 5 s while others write, and a repeat 1 s. Previewing the sure duplicates takes 1.5 s, and merging 5,000 pairs of them 4 s. 5,000 groups of three took 12 s while others wrote, and 100,000 pairs about a minute. Once 20,000 contacts are merged into one, that person's page, or a list that has them, takes about 0.3 s.

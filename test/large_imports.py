@@ -5,7 +5,7 @@ from concurrent.futures import ThreadPoolExecutor
 
 from servers import PORTS, add_contact, run, send, sql, timed
 
-BOOK_SIZE = int(os.environ.get("BOOK_SIZE", 15_000))  # slow/large_imports.sh sets it.
+BOOK_SIZE = int(os.environ.get("BOOK_SIZE", 15_000))  # slow/full_size.sh sets it.
 PATH = "/imports?source=trade_show&collected_at=2026-06-01T00:00:00Z"
 
 

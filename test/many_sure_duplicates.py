@@ -6,7 +6,7 @@ from concurrent.futures import ThreadPoolExecutor
 
 from servers import PORTS, add_contact, call, insert_values, run, sql, timed
 
-BOOK_SIZE = int(os.environ.get("BOOK_SIZE", 20_000))  # slow/large_merges.sh sets it.
+BOOK_SIZE = int(os.environ.get("BOOK_SIZE", 20_000))  # slow/full_size.sh sets it.
 new_ids = itertools.count(1)
 
 

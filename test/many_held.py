@@ -1,9 +1,9 @@
 #!/usr/bin/env python3
-"""Runs the built server on books that are large in one way."""
+"""Asks for the mailing list when tens of thousands of people in a row are held."""
 from servers import call, expect_quick, insert_values, run, sql
 
 
-def many_held():
+def long_run_of_held():
     """The mailing list reads on past a long run of people who are held."""
     first, last = 30_000, 69_999
     # The first 10,000 opt out, and the next 10,000 have their addresses. The rest share one address,
@@ -44,4 +44,4 @@ def held_by_a_large_merge():
     expect_quick("GET", "/contacts?opted_out=false&search=fair", tries=2, seconds=8)
 
 
-run(many_held, held_by_a_large_merge)
+run(long_run_of_held, held_by_a_large_merge)

@@ -4,7 +4,7 @@ import os
 
 from servers import call, expect_quick, insert_values, run, sql, start, stop
 
-# slow/merged_books.sh tries other books. OPTED_OUT is a condition on a contact's number.
+# slow/full_size.sh tries other books. OPTED_OUT is a condition on a contact's number.
 GROUP_SIZE = int(os.environ.get("GROUP_SIZE", 20_000))
 BOOK_SIZE = GROUP_SIZE + int(os.environ.get("OTHERS", 400))
 OPTED_OUT = os.environ.get("OPTED_OUT", f"n > {GROUP_SIZE} and n % 50 = 0")

@@ -1,12 +1,12 @@
 #!/usr/bin/env python3
-"""Times the built server's lists and pages once a large group has been merged."""
+"""Times listing, showing and adding contacts after a large merge, in a book that's mostly other people."""
 import os
 import time
 from concurrent.futures import ThreadPoolExecutor
 
 from servers import add_contact, call, expect_quick, insert_values, run, sql, start, stop
 
-# slow/after_large_merge.sh sets these.
+# slow/full_size.sh sets these.
 GROUP_SIZE = int(os.environ.get("GROUP_SIZE", 5_000))
 BOOK_SIZE = int(os.environ.get("BOOK_SIZE", 10_000))
 POSTED = int(os.environ.get("POSTED", 100))  # The rest of the group is copied by SQL, which is quicker.

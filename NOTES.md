@@ -1,5 +1,7 @@
 # Notes
 
+README.md explains the terms, and says how each of the numbered rules is kept.
+
 ## Rules that must always hold
 
 ### Merges
@@ -64,8 +66,8 @@
 - A `POST /duplicates/merge` that conflicts with another write begins again, on the book as it then is. So two at the same moment act as one call and then the next.
 
 ### Holds
-- Someone who hasn't opted out is *held* while the email that their page shows matches any email, surviving or not, of someone who has. Emails match as they do for suggestions, and a mark of "different" doesn't lift a hold.
-- A held person's `opted_out` is false, and they're on neither `?opted_out=false` nor `?opted_out=true`. Their `mail_held_by` is the lowest id among the opted-out survivors who hold them, and anyone else's is null.
+- A hold goes by every email of whoever opted out, including those that lost, and lasts only while the other's page shows a match. Emails match as they do for suggestions, and a mark of "different" doesn't lift a hold.
+- Only someone who hasn't opted out is held. Their `opted_out` is false, and they're on neither `?opted_out=false` nor `?opted_out=true`. Their `mail_held_by` is the lowest id among the opted-out survivors who hold them, and anyone else's is null.
 - A rep who tries to remove an email of someone who has opted out gets 403, since that could lift a hold.
 
 ### Imports
@@ -89,4 +91,4 @@
 ### Requests
 - A request has up to 64 KiB, apart from an import.
 - A name in a query string that the route doesn't read is refused with 400, as one in a body is. A route that takes no body ignores one.
-- Reps have no quota. Any rep can add rows without limit, remove for good any value but an opted-out person's email, or keep others' `GET /duplicates` waiting.
+- Reps have no quota. Any rep can add rows without limit, remove for good any value but an opted-out person's email, or keep others' `GET /duplicates` waiting. A page shows no sign of a value that was removed.

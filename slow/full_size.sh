@@ -1,6 +1,6 @@
 #!/bin/sh
-# Runs scripts from test/ on larger books than the gate has time for. All of them take about a
-# quarter of an hour. To run just one, name it, as in `slow/full_size.sh large_imports`.
+# Runs scripts from test/ on larger books than the gate has time for. All of them take about
+# ten minutes. To run just one, name it, as in `slow/full_size.sh large_imports`.
 set -e
 cd "$(dirname "$0")/.."
 wanted=$1

@@ -1,5 +1,5 @@
 // The routes that add a contact, show its page, and add or remove its values. src/contact_list
-// lists them all.
+// has the list of contacts.
 import error
 import format
 import json { Json }
@@ -8,7 +8,7 @@ import server/http { Created }
 import server/row
 import server/row_ids { Id }
 import server/verbs { Verbs }
-import ./access { Contacts, Manager, Member }
+import ./access { Contacts, Member }
 import ./cards { Card }
 import ./deals { Deal }
 import ./details { Details }

@@ -1,6 +1,6 @@
 import keys
 import server/scenarios
-import ./team { add_contact, admin, hire, merge, race, statuses_of, with_server }
+import ./team { admin, hire, merge, race, statuses_of, with_server }
 
 with scenarios
 with Keys, keys.KeyChecks = team.server_keys()
